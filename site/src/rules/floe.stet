@@ -1,0 +1,48 @@
+// An ice floe, and how many of its fish a wave washes off.
+import ./dice { Dice, Wave, wave_of }
+
+pub type Height = Int where 1 <= it <= 36
+pub type Shoal = Int where 1 <= it <= 8
+pub data Ledge { height: Height, fish: Shoal }
+
+// `tips_at` is how many matching dice tip the whole floe over, whatever their number is.
+pub table Ice | tips_at: Int {
+  thin        | 4
+  thick       | 5
+}
+
+pub type SafeRolls = Int where 1 <= it <= 2
+pub data Floe { ledges: [Ledge; 3], ice: Ice, safe_rolls: SafeRolls }
+
+pub fn Floe.fish(self) -> Int { @ledges.sum(ledge => ledge.fish) }
+
+pub fn Floe.is_tipped_by(self, wave: Wave) -> Bool { wave.size >= @ice.tips_at }
+
+pub fn Floe.is_washed(self, ledge: Ledge, wave: Wave) -> Bool {
+  @is_tipped_by(wave) or wave.height() >= ledge.height
+}
+
+pub fn Floe.fish_washed_by(self, wave: Wave) -> Int {
+  claim 0 <= result <= @fish()
+  claim if wave.size >= @ice.tips_at { result == @fish() }
+
+  @ledges.sum(ledge => if @is_washed(ledge, wave) { ledge.fish } else { 0 })
+}
+
+// The wave that the pod sends: the one that catches most, or the highest of those that tie.
+pub fn Floe.best_wave(self, dice: Dice) -> Wave {
+  claim dice.has(result.face) and result == wave_of(dice, result.face)
+  claim every die in dice {
+    @fish_washed_by(wave_of(dice, die)) <= @fish_washed_by(result)
+  }
+
+  var best = wave_of(dice, dice[0])
+  for die in dice {
+    wave = wave_of(dice, die)
+    if (@fish_washed_by(wave), wave.height()) > (@fish_washed_by(best), best.height()) {
+      best = wave
+    }
+  }
+
+  best
+}
