@@ -1,0 +1,27 @@
+import ../rules/dice { Dice }
+import ../rules/floe { Floe }
+import ../rules/samples { thick_floe, thin_floe }
+
+fn yeses(floe: Floe, dice: Dice, rerolls: Int) -> Text {
+  now = Situation { floe, dice, rerolls }
+  Question.all.filter(question => question.answer(now)).map(question => question.name).join(" ")
+}
+
+test "each question is answered from what's on the table" {
+  expect yeses(thick_floe, [1, 2, 3, 4, 5, 6], 0) == "is_safe"
+  expect yeses(thick_floe, [5, 5, 3, 4, 1, 2], 1) == "has_any_fish has_high_pair"
+  expect yeses(thick_floe, [6, 6, 6, 4, 1, 2], 1)
+    == "has_any_fish match_adds_four has_three_alike has_high_pair"
+  expect yeses(thick_floe, [1, 1, 1, 4, 3, 2], 2) == "has_three_alike"
+  expect yeses(thin_floe, [1, 1, 1, 4, 3, 2], 2)
+    == "match_adds_four match_tips_floe has_three_alike is_ice_thin"
+  expect yeses(thin_floe, [1, 1, 1, 1, 3, 2], 2)
+    == "has_every_fish has_any_fish has_four_fish has_half_the_fish has_three_alike is_ice_thin"
+}
+
+test "exactly four fish count as 4+, and exactly half as half" {
+  var floe = thick_floe
+  floe.ledges[0].fish = 2
+  now = Situation { floe, dice: [5, 5, 5, 1, 2, 3], rerolls: 1 }
+  expect Question.has_four_fish.answer(now) and Question.has_half_the_fish.answer(now)
+}
