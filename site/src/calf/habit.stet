@@ -14,6 +14,7 @@ pub const habits: [Habit; 9] = [
 pub fn Habit.choose(self, dice: Dice) -> Choice {
   claim (result == :send) == (self == :send)
   claim if result is :keep(face) { dice.has(face) }
+  claim if self is :nearest(face) and dice.has(face) { result == :keep(face) }
 
   if self == :send { return :send }
 

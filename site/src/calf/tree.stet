@@ -10,8 +10,16 @@ pub data Answer { question: Question, is_yes: Bool }
 // The answers that lead from the top of a tree to one of its parts.
 pub type Branch = List<Answer>
 
+// Claims use this count, which can't overflow.
+pub spec fn Tree.size(self) -> Int {
+  match self {
+    :rule(_) => 0
+    :ask(_, yes, no) => 1 + yes.size() + no.size()
+  }
+}
+
 pub fn Tree.question_count(self) -> Int {
-  claim result >= 0
+  claim result == @size()
 
   match self {
     :rule(_) => 0

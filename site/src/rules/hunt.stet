@@ -29,7 +29,7 @@ pub fn Situation.allows(self, choice: Choice) -> Bool {
 }
 
 // A choice that was made, and what the hunter saw.
-pub data Move { situation: Situation, choice: Choice }
+pub data Move { situation: Situation, choice: Choice } where situation.allows(choice)
 
 pub type Outcome = sent(Wave) | collapsed(Wave)
 

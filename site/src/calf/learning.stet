@@ -1,0 +1,68 @@
+// Turns the player's choices into the calf's tree.
+import ../rules/hunt { Move }
+import ./habit { Habit, habits }
+import ./question { Question }
+import ./search { Outline, best_outline }
+import ./tree { Tree }
+
+pub const max_questions = 4
+const max_questions_in_a_row = 3
+
+// A calf that has seen nothing has no tree at all, since there's no instinct to fall back on.
+pub fn learn(lessons: [Move]) -> Tree? {
+  claim (result is none) == lessons.is_empty()
+  claim if result is some(tree) { is_taught_by(tree, lessons) and tree.size() <= max_questions }
+
+  if lessons.is_empty() { return none }
+  grow(best_outline(lessons, max_questions, max_questions_in_a_row), lessons)
+}
+
+// Every rule repeats a choice that was really made on its branch, and no other habit would repeat
+// more of them. So every question has been seen with both of its answers, too.
+pub spec fn is_taught_by(tree: Tree, lessons: [Move]) -> Bool {
+  match tree {
+    :rule(habit) => lessons.any(lesson => habit.choose(lesson.situation.dice) == lesson.choice)
+      and habits.all(
+        other => lessons.count(it => other.fits(it)) <= lessons.count(it => habit.fits(it))
+      )
+    :ask(question, yes, no) => is_taught_by(
+      yes,
+      lessons.filter(it => question.answer(it.situation)),
+    ) and is_taught_by(no, lessons.filter(it => not question.answer(it.situation)))
+  }
+}
+
+fn grow(outline: Outline, lessons: [Move]) -> Tree {
+  require lessons.size > 0
+  claim is_taught_by(result, lessons) and result.size() <= outline.size()
+
+  :fork(question, yes, no) = outline else return :rule(commonest_habit(lessons))
+  yeses = lessons.filter(it => question.answer(it.situation))
+  noes = lessons.filter(it => not question.answer(it.situation))
+  if yeses.is_empty() or noes.is_empty() { return :rule(commonest_habit(lessons)) }
+  :ask(question, grow(yes, yeses), grow(no, noes))
+}
+
+fn commonest_habit(lessons: [Move]) -> Habit {
+  require lessons.size > 0
+  claim lessons.any(lesson => result.fits(lesson))
+  claim every other in habits {
+    lessons.count(it => other.fits(it)) <= lessons.count(it => result.fits(it))
+  }
+
+  // Some habit fits the first lesson, so the commonest fits at least one.
+  spec copycat: Habit = if lessons[0].choice is :keep(face) { :nearest(face) } else { :send }
+  prove habits.has(copycat) and copycat.fits(lessons[0])
+  prove lessons.count(it => copycat.fits(it)) > 0
+
+  var best = habits[0]
+  for at, habit in habits {
+    invariant every other in habits[..at] {
+      lessons.count(it => other.fits(it)) <= lessons.count(it => best.fits(it))
+    }
+
+    if lessons.count(it => habit.fits(it)) > lessons.count(it => best.fits(it)) { best = habit }
+  }
+
+  best
+}

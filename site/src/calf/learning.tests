@@ -1,0 +1,89 @@
+import random
+import ../rules/hunt { Choice, Situation }
+import ../rules/samples { lesson }
+import ../rules/sea { Sea, hunt_in }
+
+const careful: Tree = :ask(:is_safe, :rule(:biggest_set), :rule(:send))
+
+fn lessons_from(sea: Sea, hunts: Int, choose: fn(Situation) -> Choice) -> List<Move> {
+  var lessons = List<Move>()
+  for index in 0..hunts {
+    var hunt = hunt_in(sea, index)
+    while not hunt.is_over() { expect hunt.play(choose(hunt.now)) }
+    lessons.extend(hunt.moves)
+  }
+
+  lessons
+}
+
+fn muddled_lessons(sea: Sea, hunts: Int) -> List<Move> {
+  var rng = random.new(sea)
+  lessons_from(sea, hunts, now => if rng.below(4) == 0 {
+    :send
+  } else {
+    :keep(now.dice[rng.below(6)])
+  })
+}
+
+test "with no lessons there's no tree, and one lesson makes one rule" {
+  expect learn([]) is none
+  expect learn([lesson([2, 2, 2, 5, 5, 6], 0, :send)]) == :rule(:send)
+  expect learn([lesson([2, 2, 2, 5, 5, 6], 0, :keep(5))]) == :rule(:tallest_wave)
+  expect learn([lesson([2, 2, 2, 3, 6, 6], 0, :keep(3))]) == :rule(:nearest(4))
+}
+
+test "a choice that could mean two things is cleared up by the next" {
+  unclear = lesson([6, 6, 1, 2, 3, 4], 0, :keep(6))
+  expect learn([unclear]) == :rule(:biggest_set)
+  expect learn([unclear, lesson([4, 4, 1, 2, 3, 5], 0, :keep(5))]) == :rule(:nearest(6))
+}
+
+test "one exception that nothing explains is outvoted" {
+  usual = lesson([6, 6, 1, 2, 3, 4], 0, :keep(6))
+  expect learn([lesson([6, 6, 1, 2, 3, 4], 0, :send), usual, usual]) == :rule(:biggest_set)
+}
+
+test "a teacher who keeps to one small tree passes it on" {
+  expect learn(lessons_from(1, 10, now => careful.decide(now).choice)) == careful
+}
+
+test "a consistent teacher is never misquoted" (sea: Sea) {
+  lessons = lessons_from(sea, 10, now => careful.decide(now).choice)
+  tree = learn(lessons) else panic("there were lessons")
+  expect lessons.all(it => tree.fits(it)) and tree.question_count() <= 1
+}
+
+test "the same lessons give the same tree, in any order" (sea: Sea) {
+  lessons = muddled_lessons(sea, 4)
+  var shuffled = copy lessons, rng = random.new(sea)
+  rng.shuffle(edit shuffled)
+  expect learn(shuffled) == learn(lessons)
+}
+
+// A slow, plain model: the most lessons that any tree of this size can fit.
+fn best_fit(lessons: [Move], questions: Int, depth: Int) -> Int {
+  var best = habits.map(habit => lessons.count(it => habit.fits(it))).max() else 0
+  if depth == 0 or best == lessons.size { return best }
+  for question in Question.all {
+    yeses = lessons.filter(it => question.answer(it.situation))
+    noes = lessons.filter(it => not question.answer(it.situation))
+    for left in 0..questions {
+      best = max(
+        best,
+        best_fit(yeses, left, depth - 1) + best_fit(noes, questions - 1 - left, depth - 1),
+      )
+    }
+  }
+
+  best
+}
+
+test "no small tree fits more lessons, and none with fewer questions fits as many" {
+  lessons = muddled_lessons(each(1..=12), each(3, 10))
+  tree = learn(lessons) else panic("there were lessons")
+  fitted = lessons.count(it => tree.fits(it))
+  expect fitted == best_fit(lessons, 4, 3)
+  if tree.question_count() > 0 {
+    expect best_fit(lessons, tree.question_count() - 1, 3) < fitted
+  }
+}
