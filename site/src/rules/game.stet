@@ -1,0 +1,126 @@
+// A whole game: ten hunts by the player, and then ten by the calf.
+import ../calf/learning { learn }
+import ../calf/tree { Tree }
+import ./hunt { Choice, Hunt, Move }
+import ./sea { Sea, hunt_in }
+
+pub const hunts_per_half = 10
+
+pub type Phase = teaching | watching | finished
+
+// Everything that can happen in a game. The calf's step has no choice in it, so it can't be helped.
+pub type Step = choose(Choice) | let_calf_choose | swim_on
+
+pub type Game {
+  pub readonly sea: Sea,
+  pub readonly phase: Phase = :teaching,
+  // The hunt that's on the table. It joins one of the two lists when the pod swims on from it.
+  pub readonly hunt: Hunt,
+  own_hunts: List<Hunt> = [],
+  calf_hunts: List<Hunt> = [],
+  pub readonly lessons: List<Move> = [],
+  pub readonly tree: Tree? = none,
+  pub readonly steps: List<Step> = [],
+}
+  // The tree depends on the lessons, and on nothing else.
+  claim @tree == learn(@lessons)
+  claim (@tree is none) == @lessons.is_empty()
+
+pub fn Game.new(sea: Sea) -> Game {
+  claim result.lessons.is_empty()
+
+  Game { sea, hunt: hunt_in(sea, 0) }
+}
+
+// Steps that aren't allowed are skipped, so any list gives a game that could have been played.
+pub fn replay(sea: Sea, steps: [Step]) -> Game {
+  var game = Game(sea)
+  for step in steps { _ = game.apply(step) }
+  game
+}
+
+// Returns false, and changes nothing, if the step isn't allowed now.
+pub fn Game.apply(edit self, step: Step) -> Bool {
+  claim if not result { identical(self, old self) }
+
+  // Each of the player's choices becomes one lesson, and nothing else ever does.
+  claim if result and step is :choose(choice) {
+    @lessons == old @lessons + [Move { situation: old @hunt.now, choice }]
+  } else {
+    @lessons == old @lessons
+  }
+
+  // The player may make any legal choice in the first half, and none after it.
+  claim if step is :choose(choice) {
+    result
+      == (old @phase == :teaching and not (old @hunt).is_over() and (old @hunt).now.allows(choice))
+  }
+
+  claim old @phase == :teaching or @phase != :teaching
+
+  // The calf is never stuck, and does just what its tree says.
+  claim if step == :let_calf_choose and not (old @lessons).is_empty() {
+    result == (old @phase == :watching and not (old @hunt).is_over())
+  }
+
+  claim if result and step == :let_calf_choose {
+    @tree is some(tree)
+      and @hunt.moves.last() is some(move)
+      and move.situation == old @hunt.now
+      and move.choice == tree.decide(move.situation).choice
+  }
+
+  is_allowed = match step {
+    :choose(choice) => @teach(choice)
+    :let_calf_choose => @let_calf_choose()
+    :swim_on => @swim_on()
+  }
+
+  if is_allowed { @steps.push(step) }
+  is_allowed
+}
+
+fn Game.teach(edit self, choice: Choice) -> Bool {
+  situation = @hunt.now
+  if @phase != :teaching or not @hunt.play(choice) { return false }
+  @lessons.push(Move { situation, choice })
+  @tree = learn(@lessons)
+  true
+}
+
+fn Game.let_calf_choose(edit self) -> Bool {
+  tree = @tree else return false
+  @phase == :watching and @hunt.play(tree.decide(@hunt.now).choice)
+}
+
+fn Game.swim_on(edit self) -> Bool {
+  if @phase == :finished or not @hunt.is_over() { return false }
+  if @phase == :teaching { @own_hunts.push(@hunt) } else { @calf_hunts.push(@hunt) }
+  if @calf_hunts.size == hunts_per_half {
+    @phase = :finished
+    return true
+  }
+
+  if @own_hunts.size == hunts_per_half { @phase = :watching }
+  @hunt = hunt_in(@sea, @own_hunts.size + @calf_hunts.size)
+  true
+}
+
+pub type Hunter = player | calf
+
+pub fn Game.hunter(self) -> Hunter {
+  if @phase == :teaching { :player } else { :calf }
+}
+
+// A hunter's hunts so far, including the one that's on the table.
+pub fn Game.hunts_by(self, hunter: Hunter) -> List<Hunt> {
+  done = if hunter == :player { @own_hunts } else { @calf_hunts }
+  if hunter == @hunter() and @phase != :finished { done + [@hunt] } else { done }
+}
+
+// Counts from 1 in each half.
+pub fn Game.hunt_number(self) -> Int { @hunts_by(@hunter()).size }
+
+pub fn Game.caught_by(self, hunter: Hunter) -> Int { @hunts_by(hunter).sum(hunt => hunt.caught()) }
+
+pub fn Game.score(self) -> Int { @caught_by(:player) + @caught_by(:calf) }

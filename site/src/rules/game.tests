@@ -1,0 +1,59 @@
+import ../calf/habit { Habit }
+import ./sea { sea_count }
+
+// Keeps the biggest set while it's safe to roll, and then sends the wave.
+pub fn taught_carefully(sea: Sea) -> Game {
+  var game = Game(sea)
+  while game.phase == :teaching {
+    now = game.hunt.now
+    choice = if now.is_safe() { Habit.biggest_set.choose(now.dice) } else { :send }
+    expect game.apply(if game.hunt.is_over() { :swim_on } else { :choose(choice) })
+  }
+
+  game
+}
+
+pub fn played_out(take game: Game) -> Game {
+  var rest = game
+  while rest.phase == :watching {
+    expect rest.apply(if rest.hunt.is_over() { :swim_on } else { :let_calf_choose })
+  }
+
+  rest
+}
+
+test "a game has ten hunts in each half, and the score counts each once" (sea: Sea) {
+  game = played_out(taught_carefully(sea))
+  expect game.hunts_by(:player).size == 10 and game.hunts_by(:calf).size == 10
+  hunts = game.hunts_by(:player) + game.hunts_by(:calf)
+  for index, hunt in hunts { expect hunt.now.floe == hunt_in(sea, index).now.floe }
+  expect game.score() == hunts.sum(hunt => hunt.caught())
+  expect game.lessons == hunts[..10].flat_map(hunt => hunt.moves)
+}
+
+// A hunt that opens with six alike has no choice in it, and ten of those would teach nothing.
+test "in every sea, the calf gets a lesson before it has to hunt" {
+  for number in 1..=sea_count {
+    expect [0, 1, 2].any(index => not hunt_in(number, index).is_over())
+  }
+}
+
+test "each hunter has to wait for their own half" {
+  var game = Game(1)
+  expect game.apply(:choose(:keep(game.hunt.now.dice[0])))
+  expect not game.apply(:let_calf_choose)
+  game = taught_carefully(1)
+  expect not game.apply(:choose(:send))
+}
+
+test "a hunt can't be skipped, and a finished game takes no more steps" {
+  var game = Game(1)
+  expect not game.apply(:swim_on)
+  game = played_out(taught_carefully(1))
+  expect not game.apply(each(:swim_on, :let_calf_choose, :choose(:send)))
+}
+
+test "a game's steps play back to the same game" (sea: Sea, steps: List<Step>) {
+  game = replay(sea, steps)
+  expect replay(sea, game.steps) == game
+}

@@ -1,0 +1,59 @@
+// The canvas, which paints the stage afresh in every frame.
+import browser
+import ./backdrop
+import ./ice
+import ./orcas
+import ./pen { Pen }
+import ./stage { Motion, Stage, height, settled, width }
+import ./swell
+
+// The canvas has this many pixels to each unit of the drawing, which keeps it sharp.
+const sharpness = 2.0
+
+pub view Scene(stage: Stage) {
+  live shown = stage
+
+  fn animate(canvas: HTMLCanvasElement) {
+    pen = canvas.get_context("2d") else return
+    var motion = settled(@shown)
+    var last_frame = await Window.next_frame()
+    loop {
+      paint(pen, motion)
+      now = await Window.next_frame()
+      if Window.matches_media("(prefers-reduced-motion: reduce)") {
+        motion = settled(@shown)
+      } else {
+        motion.advance(@shown, (now - last_frame) / 1000.0)
+      }
+
+      last_frame = now
+    }
+  }
+
+  <canvas
+    width="{width * sharpness}"
+    height="{height * sharpness}"
+    role="img"
+    aria-label={describe(stage)}
+    on.mount={await animate(element)}
+  ></canvas>
+}
+
+fn paint(pen: Pen, motion: Motion) {
+  pen.set_transform(sharpness, 0, 0, sharpness, 0, 0)
+  backdrop.draw_sky(pen, motion)
+  backdrop.draw_depths(pen, motion)
+  ice.draw_floe(pen, motion)
+  swell.draw_wave(pen, motion)
+  orcas.draw_orcas(pen, motion)
+  ice.draw_shoals(pen, motion)
+  backdrop.draw_surface(pen, motion)
+  ice.label_ice(pen, motion)
+  swell.label_wave(pen, motion)
+}
+
+fn describe(stage: Stage) -> Text {
+  floe = stage.floe
+  ledges = floe.ledges.map(ledge => "{ledge.fish} fish at height {ledge.height}").join(", ")
+  "A floe with {ledges}. Its ice is {floe.ice.name}, so {floe.ice.tips_at} alike tip it."
+}
