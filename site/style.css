@@ -19,6 +19,38 @@
   --risk: #ff9384;
 }
 
-body { background: var(--night); color: var(--ink) }
+html, body { background: var(--night); color: var(--ink) }
 
 canvas { display: block; width: 100%; height: auto }
+
+.game {
+  --background: var(--night);
+  --card: var(--panel);
+  --popover: var(--panel);
+  --border: var(--line);
+  --muted: var(--raised);
+  --muted-foreground: var(--faint);
+  --primary: var(--wave);
+  --primary-foreground: var(--night);
+
+  display: grid;
+  grid-template-columns: minmax(0, 1fr) minmax(420px, 40%);
+  gap: 12px 16px;
+  max-width: 1440px;
+  margin: 0 auto;
+  padding: 12px 20px 16px;
+}
+
+.game > header { grid-column: 1 / -1; display: flex; flex-wrap: wrap; gap: 4px 8px; align-items: center }
+h1 { margin: 0 auto 0 0; font-size: 1.7rem; letter-spacing: 0 }
+
+.panel { background: var(--panel); border-radius: 16px; overflow: hidden }
+
+@media (max-width: 960px) {
+  .game { grid-template-columns: minmax(0, 1fr); max-width: 760px; padding: 10px 8px 16px }
+  h1 { font-size: 1.3rem }
+}
+
+@media (prefers-reduced-motion: reduce) {
+  * { animation: none !important; transition: none !important }
+}

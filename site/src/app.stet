@@ -1,11 +1,13 @@
 import ./scene/scene { Scene }
 import ./session
+import ./views/tray { Tray }
 
 view Page() {
   <main class="game dark">
     <header><h1>"Teach the Calf to Roll"</h1></header>
-    <section class="hunt" aria-label="The hunt">
+    <section class="panel" aria-label="The hunt">
       <Scene stage={session.stage}/>
+      <Tray/>
     </section>
   </main>
 }

@@ -1,8 +1,88 @@
-import test_tabs { css, open_tab }
+import test_tabs { BrowserTab, css, open_tab, wait }
+import ./driving { dice, keep, open_sea, push, send, text_of }
 
 with test_tabs
 
-test "the page opens on a floe" {
-  tab = open_tab("/")
+test "the page opens on a floe, even from a link that names no sea" {
+  tab = open_tab(each("/", "/?sea=0", "/?sea=krill"))
   expect tab.name_of(css("canvas")).starts_with("A floe with")
+}
+
+test "nothing can be rolled until a number is picked, and a pick takes its whole set" {
+  tab = open_sea(3)
+  expect tab.name_of(css("canvas"))
+    == "A floe with 2 fish at height 9, 4 fish at height 14, 5 fish at height 22."
+      + " Its ice is thin, so 4 alike tip it."
+  expect dice(tab) == "6 2 6 5 4 5" and tab.is_disabled("Roll the others")
+  tab.click("Die 4: 5")
+  expect tab.count(css(".dice [aria-pressed=true]")) == 2
+  expect text_of(tab, "#news") == "Keeping two 5s: a 52% chance of another. A miss is safe."
+  expect text_of(tab, ".buttons button") == "Roll the other 4 | Send two 6s for 2 fish"
+}
+
+test "the wave catches what its button promised" {
+  tab = open_sea(3)
+  keep(tab, 6)
+  expect dice(tab) == "6 1 6 1 6 5" and tab.is_visible("2 rolls left")
+  push(tab, "Send three 6s for 6 fish")
+  expect text_of(tab, "#news") == "A wave of 18 washes off 6 of 11 fish."
+  push(tab, "Next floe")
+  expect dice(tab) == "2 5 1 6 4 6" and tab.is_disabled("Roll the others")
+}
+
+test "a risky roll says so, and loses the floe if it misses" {
+  tab = open_sea(3)
+  expect text_of(tab, ".rolls li") == "safe | risky | risky"
+  keep(tab, 5)
+  expect text_of(tab, "#news")
+    == "Keeping three 5s: a 42% chance of another. A miss loses the whole floe."
+  push(tab, "Risk the other 3")
+  expect text_of(tab, "#news") == "No new 5. The wave collapses, and the fish get away."
+}
+
+test "the last roll sends the wave, and enough alike tip the floe" {
+  tab = open_sea(3)
+  for face in [5, 6, 6] { keep(tab, face) }
+  expect text_of(tab, "#news") == "That was the last roll. A wave of 18 washes off 6 of 11 fish."
+  other = open_sea(1)
+  send(other)
+  expect text_of(other, "#news") == "The floe tips over! All 8 fish slide off."
+}
+
+test "a double click rolls only once" {
+  tab = open_sea(3)
+  tab.click("Die 4: 5")
+  tab.double_click(css("#roll"))
+  expect dice(tab) == "5 1 1 5 6 5"
+}
+
+// The color at a point of the drawing, which is 800 wide.
+fn paint_at(tab: BrowserTab, x: F64, y: F64) -> (Int, Int, Int) {
+  scale = tab.bounding_box(css("canvas")).width / 800.0
+  color = tab.color_at(css("canvas"), x * scale, y * scale)
+  (color.r, color.g, color.b)
+}
+
+// The first fish on each of sea 3's ledges.
+fn fish_colors(tab: BrowserTab) -> List<Str> {
+  [(463.0, 190.0), (567.0, 149.0), (671.0, 85.0)].map(((x, y)) => match paint_at(tab, x, y) {
+    (255, 185, 46) => "gold"
+    (157, 185, 214) => "gray"
+    else => "gone"
+  })
+}
+
+test "the picture gilds the fish in reach, and the wave takes just those" {
+  tab = open_sea(3)
+  wait(1s)
+  expect fish_colors(tab) == ["gold", "gray", "gray"]
+  keep(tab, 6)
+  wait(2s)
+  expect fish_colors(tab) == ["gold", "gold", "gray"]
+
+  // A wave of 18 has its foam 144 above the waterline, which is at 270.
+  expect paint_at(tab, 290.0, 130.0) == (255, 255, 255)
+  send(tab)
+  wait(5s)
+  expect fish_colors(tab) == ["gone", "gone", "gray"]
 }

@@ -27,7 +27,7 @@ pub fn draw_orcas(pen: Pen, motion: Motion) {
         draw_adult(pen, swimming(motion, place), motion.time + F64(place))
       }
 
-      draw_calf(pen, watching(motion.time, 52.0, 0.56), motion.time * 0.5)
+      draw_calf(pen, watching(motion.time, 56.0, 0.5), motion.time * 0.5)
     }
     :calf => {
       for place in 0..3 {
@@ -54,7 +54,7 @@ fn swimming(motion: Motion, place: Int) -> Pose {
 
   // After the wave has gone, its orcas dive under the floe, where the fish come down.
   charge = 1.0 - (-1.8 * motion.since_crest_passed(300.0)).exp()
-  x = blend(300.0 + 13.0 * row, 690.0 - 62.0 * row, charge)
+  x = blend(290.0 + 17.0 * row, 690.0 - 62.0 * row, charge)
   y = waterline + blend(36.0 + 19.0 * row, 84.0 + 36.0 * F64(place % 2), charge)
   sway = motion.time * 2.0 + row * (1.0 - 0.8 * joined)
   Pose {
@@ -93,6 +93,11 @@ fn draw_body(pen: Pen, stroke: F64, fin: Str, patch_color: Str) {
     Pose { x: -88.0, y: 0.0, angle: 0.3 * (stroke * 5.0).sin() },
     () => fill_shape(pen, flukes, black),
   )
+
+  // A faint rim of light tells one orca from the next where they overlap.
+  pen.stroke_style = "#8fd8f070"
+  pen.line_width = 4
+  pen.stroke(Path2D(fin + body))
   fill_shape(pen, fin, black)
   fill_shape(pen, body, black)
   fill_shape(pen, saddle, "#56657d")

@@ -11,6 +11,9 @@ pub const waterline = 270.0
 const wave_start = 290.0
 const wave_speed = 430.0
 
+// A wave that goes by itself needs a moment to reach its last height.
+const wind_up = 0.35
+
 pub data Stage { hunter: Hunter, number: Int, floe: Floe, wave: Wave, outcome: Outcome? }
 
 // How far above the water a height is drawn. Waves that top every ledge are squeezed to fit.
@@ -56,7 +59,7 @@ pub fn Motion.advance(edit self, stage: Stage, seconds: F64) {
 // Where the wave's crest is. It stands still until it's sent.
 pub fn Motion.crest_x(self) -> F64 {
   if @stage.outcome is some(:sent(_)) {
-    wave_start + wave_speed * @since_outcome
+    wave_start + wave_speed * max(@since_outcome - wind_up, 0.0)
   } else {
     wave_start
   }

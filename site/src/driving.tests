@@ -1,0 +1,31 @@
+// Steps that the page tests share.
+import test_tabs { BrowserTab, css, open_tab, wait }
+
+// Sea 3 opens with 6 2 6 5 4 5, and its rerolls land as 5 1 1 1 6 5, 4 4 4 1 6 6 and 4 6 2 3 1 6.
+// Its floe is thin, with 2 fish at height 9, 4 at 14 and 5 at 22. One reroll is safe.
+pub fn open_sea(number: Int) -> BrowserTab {
+  tab = open_tab("/?sea={number}")
+  tab.set_frame_rate(2)
+  tab
+}
+
+// Clicks, and waits until the page will take another step.
+pub fn push(tab: BrowserTab, target: Str) {
+  tab.click(target)
+  wait(450ms)
+}
+
+pub fn dice(tab: BrowserTab) -> Text {
+  names = List.filled_by(6, i => tab.name_of(css(".tray .dice button:nth-child({i + 1})")))
+  names.map(name => Text(name[name.size - 1..])).join(" ")
+}
+
+pub fn keep(tab: BrowserTab, face: Int) {
+  place = dice(tab).replace(" ", "").find_bytes("{face}") else panic("no die shows {face}")
+  tab.click("Die {place + 1}: {face}")
+  push(tab, css("#roll"))
+}
+
+pub fn send(tab: BrowserTab) { push(tab, css("#send")) }
+
+pub fn text_of(tab: BrowserTab, selector: Str) -> Text { tab.texts(css(selector)).join(" | ") }

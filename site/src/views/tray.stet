@@ -1,0 +1,105 @@
+// The dice, the rolls that are left, and the buttons that move a hunt along.
+import icons { Icon }
+import ../rules/dice { dice_count }
+import ../rules/hunt { Hunt, Situation, max_rerolls }
+import ../session
+import ./die { Die }
+import ./words
+
+pub view Tray() {
+  live hunt = session.game.hunt
+
+  <div class="tray" tabindex="-1">
+    <div class="top">
+      <DiceRow hunt={@hunt}/>
+      <Rolls now={@hunt.now}/>
+    </div>
+    <p id="news" role="status">
+      if @hunt.is_over() {
+        {words.ending(@hunt)}
+      } else {
+        {words.prospects(@hunt.now, session.held)}
+      }
+    </p>
+    <div class="buttons"><PlayerButtons hunt={@hunt}/></div>
+  </div>
+}
+
+view DiceRow(hunt: Hunt) {
+  <div class="dice" class.lost={hunt.outcome is some(:collapsed(_))} role="group" aria-label="Dice">
+    for place, face in hunt.now.dice key place {
+      is_held = session.held?.face == face
+      <button
+        class="plain"
+        aria-label="Die {place + 1}: {face}"
+        aria-pressed={is_held}
+        disabled={not session.is_players_turn}
+        on.click={session.pick(face)}
+      >
+        // A new key makes the die tumble.
+        <span key={(session.game.hunt_number(), times_rerolled(hunt, place))}>
+          <Die face={face} is_held={is_held}/>
+        </span>
+      </button>
+    }
+  </div>
+}
+
+fn times_rerolled(hunt: Hunt, place: Int) -> Int {
+  hunt.moves.count(move => move.choice is :keep(face) and move.situation.dice[place] != face)
+}
+
+view Rolls(now: Situation) {
+  <div class="rolls">
+    <small>"{(max_rerolls - now.rerolls).with_noun("roll", "rolls")} left"</small>
+    <ol>
+      for roll in 0..max_rerolls {
+        is_safe = roll < now.floe.safe_rolls
+        <li
+          class.risky={not is_safe}
+          class.next={roll == now.rerolls}
+          class.used={roll < now.rerolls}
+          aria-hidden={roll < now.rerolls}
+        >
+          if is_safe {
+            <Icon name={icons.shield_check}/> "safe"
+          } else {
+            <Icon name={icons.zap}/> "risky"
+          }
+        </li>
+      }
+    </ol>
+  </div>
+}
+
+view PlayerButtons(hunt: Hunt) {
+  if hunt.is_over() {
+    <button class="primary" id="swim-on" autofocus on.click={session.press(:swim_on)}>
+      "Next floe"
+    </button>
+    return
+  }
+
+  <button
+    id="roll"
+    class="primary"
+    class.risky={not hunt.now.is_safe()}
+    disabled={session.held is none}
+    on.click={session.roll()}
+  >
+    <Icon name={icons.dices}/>
+    match session.held {
+      none => "Roll the others"
+      some(wave) if hunt.now.is_safe() => "Roll the other {dice_count - wave.size}"
+      some(wave) => "Risk the other {dice_count - wave.size}"
+    }
+  </button>
+  <button
+    id="send"
+    class.catches={hunt.now.fish_in_reach() > 0}
+    on.click={session.press(:choose(:send))}
+  >
+    <Icon name={icons.fish}/>
+    "Send {words.set_name(hunt.now.best_wave())} for {hunt.now.fish_in_reach()} fish"
+  </button>
+}

@@ -1,0 +1,34 @@
+// The sentences that the page says about a hunt.
+import ../rules/dice { Wave, dice_count }
+import ../rules/hunt { Hunt, Situation, max_rerolls }
+
+const numbers = ["no", "one", "two", "three", "four", "five", "six"]
+
+// Such as "three 5s" or "one 6".
+pub fn set_name(wave: Wave) -> Text {
+  "{numbers[wave.size]} {wave.face}{if wave.size == 1 { "" } else { "s" }}"
+}
+
+pub fn prospects(now: Situation, held: Wave?) -> Text {
+  wave = held else return "Pick a number to keep. Its dice add up to the height of your wave."
+  keeping = "Keeping {set_name(wave)}: a {wave.chance_to_grow()}% chance of another."
+  if now.is_safe() { "{keeping} A miss is safe." } else { "{keeping} A miss loses the whole floe." }
+}
+
+pub fn ending(hunt: Hunt) -> Text {
+  floe = hunt.now.floe
+  match hunt.outcome {
+    none => ""
+    some(:collapsed(wave)) => "No new {wave.face}. The wave collapses, and the fish get away."
+    some(:sent(wave)) if floe.is_tipped_by(wave) =>
+      "{why_it_went(hunt)}The floe tips over! All {floe.fish()} fish slide off."
+    some(:sent(wave)) if hunt.caught() == 0 =>
+      "{why_it_went(hunt)}A wave of {wave.height()} is too low to reach any fish."
+    some(:sent(wave)) => "{why_it_went(hunt)}A wave of {wave.height()} washes off {hunt.caught()} of {floe.fish()} fish."
+  }
+}
+
+fn why_it_went(hunt: Hunt) -> Str {
+  if hunt.now.best_wave().size == dice_count { return "Six alike! " }
+  if hunt.now.rerolls == max_rerolls { "That was the last roll. " } else { "" }
+}
