@@ -5,6 +5,7 @@
 /* The page is always a polar night, whatever the device prefers. */
 :root {
   --radius: 12px;
+  --font-size: 15px;
   --font-sans: ui-rounded, "Avenir Next", "Segoe UI", Arial, sans-serif;
   --font-heading: "Iowan Old Style", Palatino, Georgia, serif;
   --night: #071426;
@@ -45,6 +46,10 @@ canvas { display: block; width: 100%; height: auto }
 h1 { margin: 0 auto 0 0; font-size: 1.7rem; letter-spacing: 0 }
 
 .panel { background: var(--panel); border-radius: 16px; overflow: hidden }
+
+/* A dot is one of the player's choices. It's hollow if the calf's rule doesn't fit it. */
+.dot { flex: none; width: 9px; height: 9px; border-radius: 50%; background: var(--dot, var(--wave)) }
+.dot.odd { border: 2px solid var(--odd-dot, var(--risk)); background: none }
 
 @media (max-width: 960px) {
   .game { grid-template-columns: minmax(0, 1fr); max-width: 760px; padding: 10px 8px 16px }

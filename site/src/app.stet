@@ -1,5 +1,6 @@
 import ./scene/scene { Scene }
 import ./session
+import ./views/mind { Mind }
 import ./views/tray { Tray }
 
 view Page() {
@@ -9,5 +10,6 @@ view Page() {
       <Scene stage={session.stage}/>
       <Tray/>
     </section>
+    <Mind/>
   </main>
 }

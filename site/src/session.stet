@@ -1,5 +1,7 @@
 // The game that's being played in this tab.
 import router
+import ./calf/reaction { Reaction, react }
+import ./calf/tree { Decision }
 import ./rules/dice { Face, Wave, wave_of }
 import ./rules/game { Game, Step }
 import ./rules/sea { Sea, sea_count }
@@ -9,6 +11,12 @@ pub var game = Game(linked_sea() else random_sea())
 
 // The number that the player has picked out to keep. It's no lesson until they roll.
 pub var picked: Face? = none
+
+// How the calf took the latest lesson of this hunt.
+pub var reaction: Reaction? = none
+
+// What the calf makes of the dice on the table or, once the hunt is over, of its last choice.
+pub live decision = current_decision()
 
 // The set that stands out on the table.
 pub live held: Wave? = match @game.hunt.outcome {
@@ -22,9 +30,16 @@ pub live stage = Stage {
   floe: @game.hunt.now.floe,
   wave: @held else @game.hunt.now.best_wave(),
   outcome: @game.hunt.outcome,
+  reaction: @reaction,
 }
 
 pub live is_players_turn = @game.phase == :teaching and not @game.hunt.is_over()
+
+fn current_decision() -> Decision? {
+  hunt = @game.hunt
+  situation = if hunt.is_over() { (try hunt.moves.last()).situation } else { hunt.now }
+  (try @game.tree).decide(situation)
+}
 
 fn random_sea() -> Sea { 1 + Random.below(sea_count) }
 
@@ -48,6 +63,10 @@ pub action press(step: Step) {
 }
 
 fn take_step(step: Step) {
+  before = copy @game.tree
   if not @game.apply(step) { return }
-  if step == :swim_on { @picked = none }
+  if step == :swim_on { (@picked, @reaction) = (none, none) }
+  if step is :choose(_) and @game.tree is some(after) and @game.lessons.last() is some(lesson) {
+    @reaction = react(before, after, lesson)
+  }
 }

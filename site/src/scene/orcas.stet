@@ -1,7 +1,7 @@
 // The pod and its calf. Whoever isn't hunting watches, with their head out of the water.
 import browser
 import ../rules/dice { dice_count }
-import ./pen { Pen, Pose, fill_oval, fill_shape, posed }
+import ./pen { Pen, Pose, fill_oval, fill_shape, posed, write }
 import ./stage { Motion, blend, waterline }
 
 // An orca is 200 long, and faces right.
@@ -28,6 +28,7 @@ pub fn draw_orcas(pen: Pen, motion: Motion) {
       }
 
       draw_calf(pen, watching(motion.time, 56.0, 0.5), motion.time * 0.5)
+      draw_thought(pen, motion)
     }
     :calf => {
       for place in 0..3 {
@@ -68,6 +69,16 @@ fn swimming(motion: Motion, place: Int) -> Pose {
 
 fn watching(time: F64, x: F64, scale: F64) -> Pose {
   Pose { x, y: waterline + 3.0 * (time * 1.4).sin(), angle: upright + 0.05 * time.sin(), scale }
+}
+
+fn draw_thought(pen: Pen, motion: Motion) {
+  reaction = motion.stage.reaction else return
+  posed(pen, Pose { x: 104.0, y: 174.0 + 3.0 * (motion.time * 1.4).sin() }, () => {
+    fill_oval(pen, -23.0, 38.0, 3.0, 3.0, "#fff")
+    fill_oval(pen, -16.0, 27.0, 5.0, 5.0, "#fff")
+    fill_oval(pen, 0.0, 0.0, 23.0, 20.0, "#fff")
+    write(pen, reaction.sign, 0.0, 1.0, 26, if reaction == :agrees { "#e2566b" } else { black })
+  })
 }
 
 fn draw_adult(pen: Pen, pose: Pose, stroke: F64) {

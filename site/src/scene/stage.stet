@@ -1,4 +1,5 @@
 // What the picture should show, and how far it has got with showing it.
+import ../calf/reaction { Reaction }
 import ../rules/dice { Wave }
 import ../rules/floe { Floe }
 import ../rules/game { Hunter }
@@ -14,7 +15,14 @@ const wave_speed = 430.0
 // A wave that goes by itself needs a moment to reach its last height.
 const wind_up = 0.35
 
-pub data Stage { hunter: Hunter, number: Int, floe: Floe, wave: Wave, outcome: Outcome? }
+pub data Stage {
+  hunter: Hunter,
+  number: Int,
+  floe: Floe,
+  wave: Wave,
+  outcome: Outcome?,
+  reaction: Reaction? = none,
+}
 
 // How far above the water a height is drawn. Waves that top every ledge are squeezed to fit.
 pub fn rise(wave_height: F64) -> F64 {

@@ -1,6 +1,7 @@
 // The sentences that the page says about a hunt.
-import ../rules/dice { Wave, dice_count }
-import ../rules/hunt { Hunt, Situation, max_rerolls }
+import ../calf/habit { Habit }
+import ../rules/dice { Wave, dice_count, wave_of }
+import ../rules/hunt { Choice, Hunt, Situation, max_rerolls }
 
 const numbers = ["no", "one", "two", "three", "four", "five", "six"]
 
@@ -31,4 +32,23 @@ pub fn ending(hunt: Hunt) -> Text {
 fn why_it_went(hunt: Hunt) -> Str {
   if hunt.now.best_wave().size == dice_count { return "Six alike! " }
   if hunt.now.rerolls == max_rerolls { "That was the last roll. " } else { "" }
+}
+
+pub fn rule(habit: Habit) -> Text {
+  match habit {
+    :send => "Send the wave"
+    :biggest_set => "Keep the biggest set"
+    :tallest_wave => "Keep the tallest wave"
+    :nearest(6) => "Keep the highest number"
+    :nearest(1) => "Keep the lowest number"
+    :nearest(face) => "Keep {face}s, or the nearest"
+  }
+}
+
+// Such as "keep two 5s".
+pub fn plan(now: Situation, choice: Choice) -> Text {
+  match choice {
+    :send => "send the wave"
+    :keep(face) => "keep {set_name(wave_of(now.dice, face))}"
+  }
 }

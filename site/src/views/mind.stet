@@ -1,0 +1,62 @@
+// What the calf says, and what it has learned.
+import ../calf/learning { max_questions }
+import ../calf/tree { Tree }
+import ../rules/hunt { Move }
+import ../session
+import ./diagram { Diagram }
+import ./words
+
+pub view Mind() {
+  <section class="panel mind" aria-label="The calf's mind">
+    <div class="speaker">
+      <img src="/calf.svg" alt="The calf says:" width="68" height="68"/>
+      <p id="speech" aria-live="polite"><Speech/></p>
+    </div>
+    if session.game.tree is some(tree) {
+      <Diagram tree={tree} lessons={session.game.lessons} lit={session.decision?.branch}/>
+      <Legend tree={tree} lessons={session.game.lessons}/>
+    } else {
+      <Welcome/>
+    }
+  </section>
+}
+
+view Speech() {
+  live hunt = session.game.hunt
+
+  if session.decision is some(decision) {
+    if session.reaction is some(reaction) { "{reaction.words} " }
+    if not @hunt.is_over() { <b>"Here I'd {words.plan(@hunt.now, decision.choice)}."</b> }
+  } else if @hunt.is_over() {
+    "Six alike! There was nothing to decide."
+  } else {
+    "I don't know anything yet. Show me!"
+  }
+}
+
+view Legend(tree: Tree, lessons: [Move]) {
+  live fitted = lessons.count(lesson => tree.fits(lesson))
+
+  <ul class="legend">
+    <li><i class="dot"></i>{@fitted.with_noun("choice fits", "choices fit")}</li>
+    <li><i class="dot odd"></i>{(lessons.size - @fitted).with_noun("exception", "exceptions")}</li>
+    <li>"{tree.question_count()} of {max_questions} questions used"</li>
+  </ul>
+}
+
+view Welcome() {
+  <div class="welcome">
+    <h2>"You hunt ten floes. Then the calf hunts ten without you."</h2>
+    <ol>
+      <li>
+        <b>"Keep matching dice"</b> " and roll the rest, to build a wave that reaches the fish."
+      </li>
+      <li><b>"Know when to stop."</b> " A risky roll that adds no match loses the floe."</li>
+      <li>
+        <b>"Set a clear example."</b>
+        " The calf grows a tree of questions here, from your choices alone. It has room for just {max_questions}."
+      </li>
+    </ol>
+  </div>
+  <p class="legend">"Your score is your fish and the calf's together."</p>
+}
