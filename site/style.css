@@ -44,6 +44,7 @@ canvas { display: block; width: 100%; height: auto }
 
 .game > header { grid-column: 1 / -1; display: flex; flex-wrap: wrap; gap: 4px 8px; align-items: center }
 h1 { margin: 0 auto 0 0; font-size: 1.7rem; letter-spacing: 0 }
+.sea { margin-right: 8px; color: var(--faint) }
 
 .panel { background: var(--panel); border-radius: 16px; overflow: hidden }
 

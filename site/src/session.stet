@@ -1,13 +1,18 @@
 // The game that's being played in this tab.
 import router
+import storage
+import widgets/dialog
 import ./calf/reaction { Reaction, react }
 import ./calf/tree { Decision }
 import ./rules/dice { Face, Wave, wave_of }
-import ./rules/game { Game, Step }
+import ./rules/game { Game, Step, replay }
 import ./rules/sea { Sea, sea_count }
+import ./saving { Saved, opening_game }
 import ./scene/stage { Stage }
 
-pub var game = Game(linked_sea() else random_sea())
+live saved = storage.slot("game", Saved {}, on.outside_change: follow_other_tab())
+
+pub var game = opening_game(@saved.value, linked_sea()) else Game(random_sea())
 
 // The number that the player has picked out to keep. It's no lesson until they roll.
 pub var picked: Face? = none
@@ -65,8 +70,37 @@ pub action press(step: Step) {
 fn take_step(step: Step) {
   before = copy @game.tree
   if not @game.apply(step) { return }
+  save()
   if step == :swim_on { (@picked, @reaction) = (none, none) }
   if step is :choose(_) and @game.tree is some(after) and @game.lessons.last() is some(lesson) {
     @reaction = react(before, after, lesson)
   }
+}
+
+fn save() { @saved.set(Saved { sea: @game.sea, steps: @game.steps }) }
+
+fn follow_other_tab() {
+  if @saved.value.sea == @game.sea { open(replay(@game.sea, @saved.value.steps)) }
+}
+
+fn open(take game: Game) { (@game, @picked, @reaction) = (game, none, none) }
+
+pub action start_over() {
+  skip if running
+
+  if @game.phase != :finished and not @game.lessons.is_empty() {
+    is_sure = await dialog.confirm(
+      "Leave this game?",
+      detail: "You'll start again in a new sea, with a calf that knows nothing.",
+      accept: "Start over",
+      decline: "Keep playing",
+    )
+    if not is_sure { return }
+  }
+
+  open(Game(random_sea()))
+  save()
+
+  // Otherwise a reload would go back to the sea that the address names.
+  router.replace("/")
 }

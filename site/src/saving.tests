@@ -1,0 +1,59 @@
+import test_tabs { css, open_blank_tab, wait }
+import ./driving { dice, keep, open_sea, push, send, text_of }
+
+with test_tabs
+
+test "a reload comes back to the same dice and the same tree" {
+  tab = open_sea(3)
+  keep(tab, 5)
+  keep(tab, 6)
+  tree = text_of(tab, ".node")
+  tab.visit(each("/?sea=3", "/"))
+  expect dice(tab) == "4 4 4 1 6 6" and text_of(tab, ".node") == tree
+}
+
+test "looking at a link to another sea doesn't lose the saved game" {
+  tab = open_sea(3)
+  keep(tab, 6)
+  tab.visit("/?sea=1")
+  expect dice(tab) == "6 4 6 6 6 5"
+  tab.visit("/")
+  expect dice(tab) == "6 1 6 1 6 5"
+}
+
+test "a saved choice that couldn't have been made is no lesson" {
+  tab = open_blank_tab()
+  tab.store(:local, "game", each(`{"sea":3,"steps":[{"choose":{"keep":1}},"swim_on"]}`, "krill"))
+  tab.visit("/?sea=3")
+  expect dice(tab) == "6 2 6 5 4 5" and tab.count(css(".node")) == 0
+}
+
+test "two tabs in one sea play one game" {
+  (first, second) = (open_sea(3), open_sea(3))
+  second.click("Die 2: 2")
+  keep(first, 6)
+  expect dice(second) == "6 1 6 1 6 5" and second.is_disabled("Roll the others")
+  send(second)
+  expect text_of(first, "#news") == "A wave of 18 washes off 6 of 11 fish."
+}
+
+test "the game goes on when nothing can be saved" {
+  tab = open_sea(3)
+  tab.set_storage_full(true)
+  keep(tab, 6)
+  expect dice(tab) == "6 1 6 1 6 5"
+}
+
+test "a new game asks first, and then brings a new calf that outlasts a reload" {
+  tab = open_sea(3)
+  keep(tab, 6)
+  tab.click("New game")
+  tab.click("Keep playing")
+  expect tab.count(css(".node")) == 1
+  tab.click("New game")
+  push(tab, "Start over")
+  fresh = dice(tab)
+  expect tab.count(css(".node")) == 0 and tab.is_disabled("Roll the others")
+  tab.reload()
+  expect dice(tab) == fresh and not tab.is_visible("Sea 3")
+}
