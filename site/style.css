@@ -46,7 +46,9 @@ canvas { display: block; width: 100%; height: auto }
 h1 { margin: 0 auto 0 0; font-size: 1.7rem; letter-spacing: 0 }
 .sea { margin-right: 8px; color: var(--faint) }
 
-.panel { background: var(--panel); border-radius: 16px; overflow: hidden }
+.panel { position: relative; background: var(--panel); border-radius: 16px; overflow: hidden }
+
+#caption { position: absolute; top: 0.6em; left: 0.9em; margin: 0; color: #fff; font-size: clamp(0.85rem, 2.6vw, 1.25rem); letter-spacing: 0 }
 
 /* A dot is one of the player's choices. It's hollow if the calf's rule doesn't fit it. */
 .dot { flex: none; width: 9px; height: 9px; border-radius: 50%; background: var(--dot, var(--wave)) }

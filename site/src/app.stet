@@ -1,5 +1,6 @@
 import icons { Icon }
 import widgets/dialog
+import ./rules/game { hunts_per_half }
 import ./scene/scene { Scene }
 import ./session
 import ./views/mind { Mind }
@@ -10,6 +11,10 @@ view Page() {
     <Header/>
     <section class="panel" aria-label="The hunt">
       <Scene stage={session.stage}/>
+      <h2 id="caption">
+        if session.game.phase == :teaching { "Your hunt" } else { "The calf's hunt" }
+        " {session.game.hunt_number()} of {hunts_per_half}"
+      </h2>
       <Tray/>
     </section>
     <Mind/>

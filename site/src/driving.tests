@@ -1,10 +1,21 @@
 // Steps that the page tests share.
-import test_tabs { BrowserTab, css, open_tab, wait }
+import json
+import test_tabs { BrowserTab, css, open_blank_tab, open_tab, wait }
+import ./rules/game { Game }
+import ./saving { Saved }
 
 // Sea 3 opens with 6 2 6 5 4 5, and its rerolls land as 5 1 1 1 6 5, 4 4 4 1 6 6 and 4 6 2 3 1 6.
 // Its floe is thin, with 2 fish at height 9, 4 at 14 and 5 at 22. One reroll is safe.
 pub fn open_sea(number: Int) -> BrowserTab {
   tab = open_tab("/?sea={number}")
+  tab.set_frame_rate(2)
+  tab
+}
+
+pub fn open_game(game: Game) -> BrowserTab {
+  tab = open_blank_tab()
+  tab.store(:local, "game", json.encode(Saved { sea: game.sea, steps: game.steps }))
+  tab.visit("/")
   tab.set_frame_rate(2)
   tab
 }

@@ -26,7 +26,7 @@ pub live decision = current_decision()
 // The set that stands out on the table.
 pub live held: Wave? = match @game.hunt.outcome {
   some(:sent(wave) | :collapsed(wave)) => wave
-  none => @picked.map(face => wave_of(@game.hunt.now.dice, face))
+  none => kept_face().map(face => wave_of(@game.hunt.now.dice, face))
 }
 
 pub live stage = Stage {
@@ -39,6 +39,11 @@ pub live stage = Stage {
 }
 
 pub live is_players_turn = @game.phase == :teaching and not @game.hunt.is_over()
+
+fn kept_face() -> Face? {
+  if @game.phase == :teaching { return @picked }
+  if (try @decision).choice is :keep(face) { face } else { none }
+}
 
 fn current_decision() -> Decision? {
   hunt = @game.hunt
@@ -65,6 +70,11 @@ pub action press(step: Step) {
 
   take_step(step)
   await sleep(400ms)
+}
+
+pub fn advance_calf() {
+  if @game.phase != :watching { return }
+  take_step(if @game.hunt.is_over() { :swim_on } else { :let_calf_choose })
 }
 
 fn take_step(step: Step) {

@@ -1,26 +1,5 @@
-import ../calf/habit { Habit }
+import ./samples { played_out, taught_carefully }
 import ./sea { sea_count }
-
-// Keeps the biggest set while it's safe to roll, and then sends the wave.
-pub fn taught_carefully(sea: Sea) -> Game {
-  var game = Game(sea)
-  while game.phase == :teaching {
-    now = game.hunt.now
-    choice = if now.is_safe() { Habit.biggest_set.choose(now.dice) } else { :send }
-    expect game.apply(if game.hunt.is_over() { :swim_on } else { :choose(choice) })
-  }
-
-  game
-}
-
-pub fn played_out(take game: Game) -> Game {
-  var rest = game
-  while rest.phase == :watching {
-    expect rest.apply(if rest.hunt.is_over() { :swim_on } else { :let_calf_choose })
-  }
-
-  rest
-}
 
 test "a game has ten hunts in each half, and the score counts each once" (sea: Sea) {
   game = played_out(taught_carefully(sea))

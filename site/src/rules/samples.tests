@@ -1,7 +1,10 @@
 // Values that several test files share.
+import ../calf/habit { Habit }
 import ./dice { Dice }
 import ./floe { Floe, Ledge }
+import ./game { Game }
 import ./hunt { Choice, Move, Rerolls, Situation }
+import ./sea { Sea }
 
 // Its shoals are 1, 2 and 4, so a catch tells which ledges were washed.
 pub const thick_floe = Floe {
@@ -19,4 +22,25 @@ pub const thin_floe = Floe { ..thick_floe, ice: :thin }
 // A choice on the thick floe, where only the first reroll is safe.
 pub fn lesson(dice: Dice, rerolls: Rerolls, choice: Choice) -> Move {
   Move { situation: Situation { floe: thick_floe, dice, rerolls }, choice }
+}
+
+// Keeps the biggest set while it's safe to roll, and then sends the wave.
+pub fn taught_carefully(sea: Sea) -> Game {
+  var game = Game(sea)
+  while game.phase == :teaching {
+    now = game.hunt.now
+    choice = if now.is_safe() { Habit.biggest_set.choose(now.dice) } else { :send }
+    expect game.apply(if game.hunt.is_over() { :swim_on } else { :choose(choice) })
+  }
+
+  game
+}
+
+pub fn played_out(take game: Game) -> Game {
+  var rest = game
+  while rest.phase == :watching {
+    expect rest.apply(if rest.hunt.is_over() { :swim_on } else { :let_calf_choose })
+  }
+
+  rest
 }

@@ -13,6 +13,7 @@
   color: var(--night);
   line-height: 1.3;
 }
+#speech small { color: inherit; font-size: 0.87rem }
 #speech b { display: block }
 #speech::before { content: ""; position: absolute; left: -6px; top: calc(50% - 7px); width: 14px; height: 14px; rotate: 45deg; background: inherit }
 

@@ -24,7 +24,14 @@ pub view Mind() {
 view Speech() {
   live hunt = session.game.hunt
 
-  if session.decision is some(decision) {
+  if session.game.phase != :teaching and session.decision is some(decision) {
+    <small>{words.reasons(decision.branch)}</small>
+    if @hunt.is_over() and @hunt.moves.last() is some(last) {
+      <b>"So I chose to {words.plan(last.situation, last.choice)}."</b>
+    } else {
+      <b>"So I'll {words.plan(@hunt.now, decision.choice)}."</b>
+    }
+  } else if session.decision is some(decision) {
     if session.reaction is some(reaction) { "{reaction.words} " }
     if not @hunt.is_over() { <b>"Here I'd {words.plan(@hunt.now, decision.choice)}."</b> }
   } else if @hunt.is_over() {

@@ -36,6 +36,10 @@
 .buttons > button { flex: 0 1 250px; min-height: 44px; font-size: 1rem; font-weight: 700 }
 #roll.risky { background: var(--risk); color: var(--night) }
 #send.catches { background: var(--gold); border-color: var(--gold); color: var(--night) }
+#play { background: var(--peach) }
+.pace { display: flex; gap: 6px }
+.pace button { min-height: 44px; background: var(--raised) }
+.pace [aria-pressed="true"] { border-color: var(--peach); color: var(--peach) }
 
 @media (max-width: 600px) {
   .tray { padding: 18px 12px 12px }

@@ -1,6 +1,8 @@
 // The dice, the rolls that are left, and the buttons that move a hunt along.
 import icons { Icon }
+import ../playback
 import ../rules/dice { dice_count }
+import ../rules/game { hunts_per_half }
 import ../rules/hunt { Hunt, Situation, max_rerolls }
 import ../session
 import ./die { Die }
@@ -14,15 +16,18 @@ pub view Tray() {
       <DiceRow hunt={@hunt}/>
       <Rolls now={@hunt.now}/>
     </div>
-    <p id="news" role="status">
-      if @hunt.is_over() {
-        {words.ending(@hunt)}
-      } else {
-        {words.prospects(@hunt.now, session.held)}
-      }
-    </p>
-    <div class="buttons"><PlayerButtons hunt={@hunt}/></div>
+    <p id="news" role="status">{news(@hunt)}</p>
+    <div class="buttons">
+      if session.game.phase == :teaching { <PlayerButtons hunt={@hunt}/> } else { <CalfButtons/> }
+    </div>
   </div>
+}
+
+fn news(hunt: Hunt) -> Text {
+  if hunt.is_over() { return words.ending(hunt) }
+  if session.held is some(wave) { return words.prospects(hunt.now, wave) }
+  if not session.is_players_turn { return "The calf is sending {words.offer(hunt.now)}." }
+  "Pick a number to keep. Its dice add up to the height of your wave."
 }
 
 view DiceRow(hunt: Hunt) {
@@ -75,7 +80,11 @@ view Rolls(now: Situation) {
 view PlayerButtons(hunt: Hunt) {
   if hunt.is_over() {
     <button class="primary" id="swim-on" autofocus on.click={session.press(:swim_on)}>
-      "Next floe"
+      if session.game.hunt_number() < hunts_per_half {
+        "Next floe"
+      } else {
+        "Hand over to the calf"
+      }
     </button>
     return
   }
@@ -100,6 +109,25 @@ view PlayerButtons(hunt: Hunt) {
     on.click={session.press(:choose(:send))}
   >
     <Icon name={icons.fish}/>
-    "Send {words.set_name(hunt.now.best_wave())} for {hunt.now.fish_in_reach()} fish"
+    "Send {words.offer(hunt.now)}"
   </button>
+}
+
+view CalfButtons() {
+  <button id="play" class="primary" autofocus on.click={playback.toggle()}>
+    if playback.is_playing {
+      <Icon name={icons.pause}/> "Pause"
+    } else {
+      <Icon name={icons.play}/> "Let the calf hunt"
+    }
+  </button>
+  <div class="pace">
+    <button on.click={playback.step()}><Icon name={icons.step_forward}/>"Step"</button>
+    <button aria-pressed={playback.is_fast} on.click={playback.toggle_speed()}>
+      <Icon name={icons.fast_forward}/>"Fast"
+    </button>
+    <button on.click={playback.skip_to_end()}>
+      <Icon name={icons.skip_forward}/>"Skip to end"
+    </button>
+  </div>
 }

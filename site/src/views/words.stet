@@ -1,5 +1,6 @@
 // The sentences that the page says about a hunt.
 import ../calf/habit { Habit }
+import ../calf/tree { Answer }
 import ../rules/dice { Wave, dice_count, wave_of }
 import ../rules/hunt { Choice, Hunt, Situation, max_rerolls }
 
@@ -10,8 +11,11 @@ pub fn set_name(wave: Wave) -> Text {
   "{numbers[wave.size]} {wave.face}{if wave.size == 1 { "" } else { "s" }}"
 }
 
-pub fn prospects(now: Situation, held: Wave?) -> Text {
-  wave = held else return "Pick a number to keep. Its dice add up to the height of your wave."
+pub fn offer(now: Situation) -> Text {
+  "{set_name(now.best_wave())} for {now.fish_in_reach()} fish"
+}
+
+pub fn prospects(now: Situation, wave: Wave) -> Text {
   keeping = "Keeping {set_name(wave)}: a {wave.chance_to_grow()}% chance of another."
   if now.is_safe() { "{keeping} A miss is safe." } else { "{keeping} A miss loses the whole floe." }
 }
@@ -51,4 +55,10 @@ pub fn plan(now: Situation, choice: Choice) -> Text {
     :send => "send the wave"
     :keep(face) => "keep {set_name(wave_of(now.dice, face))}"
   }
+}
+
+// A branch as a line of questions and their answers.
+pub fn reasons(branch: [Answer]) -> Text {
+  if branch.is_empty() { return "I only know one rule." }
+  branch.map(step => "{step.question.text} {if step.is_yes { "Yes" } else { "No" }}.").join(" ")
 }
