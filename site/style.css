@@ -50,6 +50,9 @@ h1 { margin: 0 auto 0 0; font-size: 1.7rem; letter-spacing: 0 }
 
 #caption { position: absolute; top: 0.6em; left: 0.9em; margin: 0; color: #fff; font-size: clamp(0.85rem, 2.6vw, 1.25rem); letter-spacing: 0 }
 
+dialog { width: min(34rem, 100vw - 24px); color: var(--ink) }
+dialog h2 { font-size: 1.5rem; letter-spacing: 0 }
+
 /* A dot is one of the player's choices. It's hollow if the calf's rule doesn't fit it. */
 .dot { flex: none; width: 9px; height: 9px; border-radius: 50%; background: var(--dot, var(--wave)) }
 .dot.odd { border: 2px solid var(--odd-dot, var(--risk)); background: none }

@@ -4,7 +4,10 @@ import ./rules/game { hunts_per_half }
 import ./scene/scene { Scene }
 import ./session
 import ./views/mind { Mind }
+import ./views/review { Review }
+import ./views/scorecard { Scorecard }
 import ./views/tray { Tray }
+import ./views/words
 
 view Page() {
   <main class="game dark">
@@ -12,12 +15,13 @@ view Page() {
     <section class="panel" aria-label="The hunt">
       <Scene stage={session.stage}/>
       <h2 id="caption">
-        if session.game.phase == :teaching { "Your hunt" } else { "The calf's hunt" }
-        " {session.game.hunt_number()} of {hunts_per_half}"
+        "{words.hunt_name(session.game.hunter(), session.game.hunt_number())} of {hunts_per_half}"
       </h2>
       <Tray/>
     </section>
     <Mind/>
+    <Scorecard game={session.game}/>
+    <Review game={session.game}/>
     <dialog.ConfirmDialog/>
   </main>
 }

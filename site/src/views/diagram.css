@@ -14,6 +14,7 @@
 }
 .question { max-width: 230px; padding: 11px 13px; border-radius: 24px; background: var(--raised); font: italic 1.1rem/1.15 var(--font-heading) }
 .rule { flex: 0 1 160px; align-self: start; padding: 12px 3px 9px; border-radius: 10px; background: var(--night); font-size: 0.87rem }
+.rule:hover { border-color: var(--ink) }
 .dots { display: flex; flex-wrap: wrap; gap: 3px; justify-content: center }
 
 .answer {

@@ -3,6 +3,7 @@ import ../calf/habit { Habit }
 import ../calf/layout { Node, lay_out }
 import ../calf/tree { Branch, Tree, lessons_along }
 import ../rules/hunt { Move }
+import ./review
 import ./words
 
 pub view Diagram(tree: Tree, lessons: [Move], lit: Branch?) {
@@ -29,7 +30,11 @@ pub view Diagram(tree: Tree, lessons: [Move], lit: Branch?) {
         }
         match node.part {
           :ask(question, _, _) => <p class="box question">{question.text}</p>
-          :rule(habit) => <Rule habit={habit} lessons={lessons_along(node.branch, lessons)}/>
+          :rule(habit) => <Rule
+            habit={habit}
+            lessons={lessons_along(node.branch, lessons)}
+            on.open={review.open(:rule(node.branch, habit))}
+          />
         }
       </div>
     }
@@ -51,13 +56,13 @@ view Limb(node: Node, columns: Int, is_lit: Bool) {
   </svg>
 }
 
-view Rule(habit: Habit, lessons: [Move]) {
+view Rule(habit: Habit, lessons: [Move], on.open) {
   live fitted = lessons.count(lesson => habit.fits(lesson))
 
-  <div class="box rule">
+  <button class="plain box rule" on.click={on.open()}>
     <b>{words.rule(habit)}</b>
     <span class="dots" role="img" aria-label="fits {@fitted} of {lessons.size}">
       for i, lesson in lessons key i { <i class="dot" class.odd={not habit.fits(lesson)}></i> }
     </span>
-  </div>
+  </button>
 }

@@ -19,6 +19,7 @@
 
 .legend { display: flex; flex-wrap: wrap; gap: 2px 16px; justify-content: center; margin: 0; padding: 0; color: var(--faint); font-size: 0.87rem }
 .legend li { display: flex; gap: 6px; align-items: center; margin: 0 }
+.hint { margin-top: -16px }
 
 .welcome { padding: 0 16px }
 .welcome h2 { margin: 0 0 24px; font-size: 1.7rem; line-height: 1.2; letter-spacing: 0 }

@@ -49,6 +49,7 @@ view Legend(tree: Tree, lessons: [Move]) {
     <li><i class="dot odd"></i>{(lessons.size - @fitted).with_noun("exception", "exceptions")}</li>
     <li>"{tree.question_count()} of {max_questions} questions used"</li>
   </ul>
+  <p class="legend hint">"Open a rule to see the choices that taught it."</p>
 }
 
 view Welcome() {

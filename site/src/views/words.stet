@@ -1,10 +1,15 @@
-// The sentences that the page says about a hunt.
+// The sentences that the page says about a hunt, and about the calf's rules.
 import ../calf/habit { Habit }
 import ../calf/tree { Answer }
 import ../rules/dice { Wave, dice_count, wave_of }
-import ../rules/hunt { Choice, Hunt, Situation, max_rerolls }
+import ../rules/game { Hunter }
+import ../rules/hunt { Choice, Hunt, Move, Situation, max_rerolls }
 
 const numbers = ["no", "one", "two", "three", "four", "five", "six"]
+
+pub fn hunt_name(hunter: Hunter, number: Int) -> Text {
+  if hunter == :player { "Your hunt {number}" } else { "The calf's hunt {number}" }
+}
 
 // Such as "three 5s" or "one 6".
 pub fn set_name(wave: Wave) -> Text {
@@ -49,6 +54,17 @@ pub fn rule(habit: Habit) -> Text {
   }
 }
 
+pub fn meaning(habit: Habit) -> Text {
+  match habit {
+    :send => "The calf stops rolling, and takes the fish that are in reach."
+    :biggest_set => "The calf keeps the number that most dice show, or the higher of two that tie."
+    :tallest_wave => "The calf keeps the set that adds up to most, or the higher number if two tie."
+    :nearest(6) => "The calf keeps the highest number, however few dice show it."
+    :nearest(1) => "The calf keeps the lowest number, however few dice show it."
+    :nearest(face) => "The calf keeps the number nearest to {face}, or the higher of two that tie."
+  }
+}
+
 // Such as "keep two 5s".
 pub fn plan(now: Situation, choice: Choice) -> Text {
   match choice {
@@ -61,4 +77,13 @@ pub fn plan(now: Situation, choice: Choice) -> Text {
 pub fn reasons(branch: [Answer]) -> Text {
   if branch.is_empty() { return "I only know one rule." }
   branch.map(step => "{step.question.text} {if step.is_yes { "Yes" } else { "No" }}.").join(" ")
+}
+
+pub fn deed(move: Move) -> Text {
+  now = move.situation
+  roll = if now.is_safe() { "a safe roll" } else { "a risky roll" }
+  match move.choice {
+    :send => "Sent {set_name(now.best_wave())} before {roll}"
+    :keep(face) => "Kept {set_name(wave_of(now.dice, face))} for {roll}"
+  }
 }

@@ -1,0 +1,60 @@
+import test_tabs { css, wait }
+import ../driving { keep, open_game, open_sea, push, send, text_of }
+import ../rules/samples { taught_carefully }
+
+with test_tabs
+
+test "a hunt scores only once it's over, and only once" {
+  tab = open_sea(3)
+  keep(tab, 6)
+  expect text_of(tab, "#score") == "0 fish in all"
+  send(tab)
+  expect text_of(tab, "#score") == "6 fish in all"
+  push(tab, "Next floe")
+  expect text_of(tab, "#score") == "6 fish in all" and text_of(tab, "button.slot") == "6/11"
+}
+
+// These catches were worked out from sea 3's dice by a separate program.
+test "the scorecard lists both halves, and adds them up" {
+  tab = open_game(taught_carefully(3))
+  tab.click("Skip to end")
+  expect text_of(tab, ".player .slot")
+    == "6/11 | 2/10 | 1/6 | 4/12 | 1/10 | 13/13 | 6/13 | 1/11 | 0/12 | 12/12"
+  expect text_of(tab, ".calf .slot")
+    == "0/11 | 6/12 | 11/11 | 4/7 | 3/11 | 6/12 | 1/6 | 1/11 | 11/11 | 2/12"
+  expect text_of(tab, ".subtotal") == "46 | 45" and text_of(tab, "#score") == "91 fish in all"
+}
+
+test "decisions that were skipped over still show their branches" {
+  tab = open_game(taught_carefully(3))
+  tab.click("Skip to end")
+  tab.click("The calf's hunt 2: 6 of 12 fish")
+  expect text_of(tab, ".moves b")
+    == "Kept three 5s for a safe roll | Sent four 5s before a risky roll"
+  expect tab.texts(css(".moves .why")) == [
+    "Is the next roll safe? Yes. → Keep the biggest set",
+    "Is the next roll safe? No. → Send the wave",
+  ]
+  tab.click("Close")
+  expect tab.count(css(".moves")) == 0
+}
+
+test "a rule opens on just the choices that taught it" {
+  tab = open_sea(3)
+  keep(tab, 6)
+  send(tab)
+  tab.click(css(".rule", showing: "Send the wave"))
+  expect text_of(tab, ".moves li")
+    == "Sent three 6s before a risky roll 6 of 11 fish in reach, thin ice"
+  expect tab.name_of(css(".small-dice")) == "6 1 6 1 6 5"
+}
+
+test "the calf waits while the player looks back" {
+  tab = open_game(taught_carefully(3))
+  tab.click("Let the calf hunt")
+  tab.click("Your hunt 1: 6 of 11 fish")
+  wait(12s)
+  expect text_of(tab, "#review-title") == "Your hunt 1"
+  tab.press("escape")
+  expect text_of(tab, "#caption") == "The calf's hunt 1 of 10"
+}
