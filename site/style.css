@@ -30,6 +30,8 @@ canvas { display: block; width: 100%; height: auto }
   --popover: var(--panel);
   --border: var(--line);
   --muted: var(--raised);
+  --secondary: var(--raised);
+  --accent: var(--line);
   --muted-foreground: var(--faint);
   --primary: var(--wave);
   --primary-foreground: var(--night);
@@ -50,6 +52,9 @@ h1 { margin: 0 auto 0 0; font-size: 1.7rem; letter-spacing: 0 }
 
 #caption { position: absolute; top: 0.6em; left: 0.9em; margin: 0; color: #fff; font-size: clamp(0.85rem, 2.6vw, 1.25rem); letter-spacing: 0 }
 
+.buttons { display: flex; flex-wrap: wrap; gap: 8px 12px; justify-content: center }
+.buttons > button { flex: 0 1 250px; min-height: 44px; font-size: 1rem; font-weight: 700 }
+
 dialog { width: min(34rem, 100vw - 24px); color: var(--ink) }
 dialog h2 { font-size: 1.5rem; letter-spacing: 0 }
 
@@ -60,6 +65,10 @@ dialog h2 { font-size: 1.5rem; letter-spacing: 0 }
 @media (max-width: 960px) {
   .game { grid-template-columns: minmax(0, 1fr); max-width: 760px; padding: 10px 8px 16px }
   h1 { font-size: 1.3rem }
+}
+
+@media (max-width: 600px) {
+  .buttons > button { flex-grow: 1 }
 }
 
 @media (prefers-reduced-motion: reduce) {

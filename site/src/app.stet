@@ -1,9 +1,11 @@
 import icons { Icon }
 import widgets/dialog
-import ./rules/game { hunts_per_half }
+import widgets/toasts
+import ./rules/game { Game, hunts_per_half }
 import ./scene/scene { Scene }
 import ./session
 import ./views/mind { Mind }
+import ./views/results { Results }
 import ./views/review { Review }
 import ./views/scorecard { Scorecard }
 import ./views/tray { Tray }
@@ -14,15 +16,18 @@ view Page() {
     <Header/>
     <section class="panel" aria-label="The hunt">
       <Scene stage={session.stage}/>
-      <h2 id="caption">
-        "{words.hunt_name(session.game.hunter(), session.game.hunt_number())} of {hunts_per_half}"
-      </h2>
-      <Tray/>
+      if session.game.phase == :finished and session.game.tree is some(tree) {
+        <Results game={session.game} tree={tree}/>
+      } else {
+        <Caption game={session.game}/>
+        <Tray/>
+      }
     </section>
     <Mind/>
     <Scorecard game={session.game}/>
     <Review game={session.game}/>
     <dialog.ConfirmDialog/>
+    <toasts.ToastList/>
   </main>
 }
 
@@ -34,4 +39,8 @@ view Header() {
       <Icon name={icons.rotate_ccw}/>"New game"
     </button>
   </header>
+}
+
+view Caption(game: Game) {
+  <h2 id="caption">"{words.hunt_name(game.hunter(), game.hunt_number())} of {hunts_per_half}"</h2>
 }

@@ -36,6 +36,7 @@ pub live stage = Stage {
   wave: @held else @game.hunt.now.best_wave(),
   outcome: @game.hunt.outcome,
   reaction: @reaction,
+  is_finale: @game.phase == :finished,
 }
 
 pub live is_players_turn = @game.phase == :teaching and not @game.hunt.is_over()
@@ -46,6 +47,7 @@ fn kept_face() -> Face? {
 }
 
 fn current_decision() -> Decision? {
+  if @game.phase == :finished { return none }
   hunt = @game.hunt
   situation = if hunt.is_over() { (try hunt.moves.last()).situation } else { hunt.now }
   (try @game.tree).decide(situation)

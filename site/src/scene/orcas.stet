@@ -35,12 +35,13 @@ pub fn draw_orcas(pen: Pen, motion: Motion) {
         time = motion.time + 2.0 * F64(place)
         draw_adult(
           pen,
-          watching(time, 28.0 + 42.0 * F64(place), 0.6 - 0.06 * F64(place)),
+          watching(time, 42.0 + 50.0 * F64(place), 0.6 - 0.06 * F64(place)),
           time * 0.4,
         )
       }
 
-      draw_calf(pen, Pose { ..swimming(motion, 0), scale: 0.52 }, motion.time * 1.6)
+      pose = if motion.stage.is_finale { leaping(motion.time) } else { swimming(motion, 0) }
+      draw_calf(pen, Pose { ..pose, scale: 0.5 }, motion.time * 1.6)
     }
   }
 }
@@ -65,6 +66,12 @@ fn swimming(motion: Motion, place: Int) -> Pose {
     scale: blend(0.32, 0.62, joined),
     opacity: if is_alone { 1.0 } else { blend(0.45, 1.0, joined) },
   }
+}
+
+// The calf celebrates by leaping round and round, out of the water and back in.
+fn leaping(time: F64) -> Pose {
+  turn = time * 1.9
+  Pose { x: 305.0 + 78.0 * turn.sin(), y: waterline - 10.0 - 100.0 * turn.cos(), angle: turn }
 }
 
 fn watching(time: F64, x: F64, scale: F64) -> Pose {

@@ -22,6 +22,7 @@ pub data Stage {
   wave: Wave,
   outcome: Outcome?,
   reaction: Reaction? = none,
+  is_finale: Bool = false,
 }
 
 // How far above the water a height is drawn. Waves that top every ledge are squeezed to fit.

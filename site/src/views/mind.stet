@@ -24,7 +24,10 @@ pub view Mind() {
 view Speech() {
   live hunt = session.game.hunt
 
-  if session.game.phase != :teaching and session.decision is some(decision) {
+  if session.game.phase == :finished {
+    <b>"I caught {session.game.caught_by(:calf)} fish by myself! "</b>
+    "Everything I know, I got from you."
+  } else if session.game.phase == :watching and session.decision is some(decision) {
     <small>{words.reasons(decision.branch)}</small>
     if @hunt.is_over() and @hunt.moves.last() is some(last) {
       <b>"So I chose to {words.plan(last.situation, last.choice)}."</b>

@@ -32,13 +32,11 @@
 
 #news { margin: 0; text-align: center; text-wrap: balance }
 
-.buttons { display: flex; flex-wrap: wrap; gap: 8px 12px; justify-content: center }
-.buttons > button { flex: 0 1 250px; min-height: 44px; font-size: 1rem; font-weight: 700 }
 #roll.risky { background: var(--risk); color: var(--night) }
 #send.catches { background: var(--gold); border-color: var(--gold); color: var(--night) }
 #play { background: var(--peach) }
 .pace { display: flex; gap: 6px }
-.pace button { min-height: 44px; background: var(--raised) }
+.pace button { min-height: 44px }
 .pace [aria-pressed="true"] { border-color: var(--peach); color: var(--peach) }
 
 @media (max-width: 600px) {
@@ -47,5 +45,4 @@
   .rolls { display: flex; gap: 8px; align-items: center }
   .rolls li { display: flex; gap: 3px; align-items: center; width: auto; padding: 2px 7px }
   #news { min-height: 2lh }
-  .buttons > button { flex-grow: 1 }
 }

@@ -1,0 +1,69 @@
+// The end of a game: the score, and a report on the teaching.
+import browser
+import icons { Icon }
+import storage
+import widgets/toasts
+import ../calf/report { Rank, catch_alone, practice_floes, rank_for, skill }
+import ../calf/tree { Tree }
+import ../rules/game { Game, hunts_per_half }
+import ../session
+
+pub view Results(game: Game, tree: Tree) {
+  live best = storage.slot("best", 0, shows_notice: false)
+  live average = skill(tree)
+  live rank = rank_for(@average)
+
+  // The buttons appear where the calf's were, so they wait out any click that was meant for those.
+  var is_ready = false
+
+  task get_ready {
+    await sleep(800ms)
+    @is_ready = true
+  }
+
+  task record_score {
+    score = game.score()
+    @best.change(it => it = max(it, score))
+  }
+
+  <div class="results" tabindex="-1" autofocus>
+    <h2>
+      "Together you caught " <b>"{game.score()} fish"</b> ". "
+      if @best.value > game.score() {
+        <small>"Your best is {@best.value}."</small>
+      } else {
+        <small>"Your best yet!"</small>
+      }
+    </h2>
+    <p id="report">
+      "With your floes and dice, the calf would have caught {catch_alone(tree, game.sea, hunts_per_half)}"
+      " to your {game.caught_by(:player)}. Over {practice_floes.with_commas()} practice floes,"
+      " it averages " <b>"{@average} fish"</b> " in ten hunts."
+    </p>
+    <ol class="ranks" aria-label="The calf's rank">
+      for rank in Rank.all {
+        <li aria-current={rank == @rank}>
+          <b>{rank.title}</b> <small>" {rank.least_skill}+"</small>
+        </li>
+      }
+    </ol>
+    <div class="buttons">
+      <button class="primary" disabled={not @is_ready} on.click={session.start_over()}>
+        "Teach a new calf"
+      </button>
+      <button disabled={not @is_ready} on.click={await copy_challenge(game, @rank)}>
+        <Icon name={icons.link}/>"Challenge a friend"
+      </button>
+    </div>
+  </div>
+}
+
+fn copy_challenge(game: Game, rank: Rank) {
+  link = "{window.location.origin}/?sea={game.sea}"
+  boast = "My calf ({rank.title}) and I caught {game.score()} fish. Try the same dice: {link}"
+  if await Clipboard.write(boast) {
+    toasts.show("Copied your score, and a link to this sea.", kind: :success)
+  } else {
+    toasts.show("This browser wouldn't copy. The link is {link}", kind: :warning, duration: 0s)
+  }
+}

@@ -1,0 +1,48 @@
+import test_tabs { css, wait }
+import ../driving { keep, open_game, open_sea, push, send, text_of }
+import ../rules/samples { played_out, taught_carefully }
+
+with test_tabs
+
+test "a whole game is taught by hand, played out by the calf, and reported" {
+  set_time_limit(120s)
+  tab = open_sea(3)
+  for step in taught_carefully(3).steps {
+    match step {
+      :choose(:keep(face)) => keep(tab, face)
+      :choose(:send) => send(tab)
+      else => push(tab, css("#swim-on"))
+    }
+  }
+
+  tab.click("Fast")
+  tab.click("Let the calf hunt")
+  wait(35s)
+  expect text_of(tab, ".results h2") == "Together you caught 91 fish. Your best yet!"
+  expect text_of(tab, "#report")
+    == "With your floes and dice, the calf would have caught 46 to your 46."
+      + " Over 1,000 practice floes, it averages 47 fish in ten hunts."
+  expect text_of(tab, ".ranks [aria-current=true]") == "Wave maker 44+"
+  tab.click("Teach a new calf")
+  expect text_of(tab, "#caption") == "Your hunt 1 of 10"
+    and text_of(tab, "#score") == "0 fish in all"
+}
+
+test "the best score is kept, and a lower one doesn't replace it" {
+  tab = open_game(played_out(taught_carefully(3)))
+  expect tab.stored(:local, "best") == "91"
+  tab.store(:local, "best", "120")
+  tab.reload()
+  expect text_of(tab, ".results h2 small") == "Your best is 120."
+}
+
+test "a challenge has the score and a link to the same sea" {
+  tab = open_game(taught_carefully(3))
+  tab.click("Skip to end")
+  expect tab.is_disabled("Teach a new calf")
+  wait(1s)
+  tab.click("Challenge a friend")
+  copied = tab.copied() else ""
+  expect copied.starts_with("My calf (Wave maker) and I caught 91 fish.")
+    and copied.ends_with("/?sea=3")
+}
