@@ -68,6 +68,8 @@ dialog h2 { font-size: 1.5rem; letter-spacing: 0 }
 }
 
 @media (max-width: 600px) {
+  .game > header { gap: 0 }
+  .game > header button { padding-inline: 9px }
   .buttons > button { flex-grow: 1 }
 }
 

@@ -1,9 +1,10 @@
-import icons { Icon }
 import widgets/dialog
 import widgets/toasts
+import ./keys
 import ./rules/game { Game, hunts_per_half }
 import ./scene/scene { Scene }
 import ./session
+import ./views/header { Header }
 import ./views/mind { Mind }
 import ./views/results { Results }
 import ./views/review { Review }
@@ -12,7 +13,7 @@ import ./views/tray { Tray }
 import ./views/words
 
 view Page() {
-  <main class="game dark">
+  <main class="game dark" on.keydown={keys.hear(event)}>
     <Header/>
     <section class="panel" aria-label="The hunt">
       <Scene stage={session.stage}/>
@@ -29,16 +30,6 @@ view Page() {
     <dialog.ConfirmDialog/>
     <toasts.ToastList/>
   </main>
-}
-
-view Header() {
-  <header>
-    <h1>"Teach the Calf to Roll"</h1>
-    <span class="sea">"Sea {session.game.sea}"</span>
-    <button class="ghost" on.click={session.start_over()}>
-      <Icon name={icons.rotate_ccw}/>"New game"
-    </button>
-  </header>
 }
 
 view Caption(game: Game) {

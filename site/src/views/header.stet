@@ -1,0 +1,30 @@
+import icons { Icon }
+import ../playback
+import ../session
+import ./help { Help }
+
+pub view Header() {
+  var shows_help = false
+
+  fn show_help() {
+    playback.pause()
+    @shows_help = true
+  }
+
+  fn start_over() {
+    playback.pause()
+    session.start_over()
+  }
+
+  <header>
+    <h1>"Teach the Calf to Roll"</h1>
+    <span class="sea wide-only">"Sea {session.game.sea}"</span>
+    <button class="ghost" aria-label="How to play" on.click={show_help()}>
+      <Icon name={icons.book_open}/> <span class="wide-only">"How to play"</span>
+    </button>
+    <button class="ghost" aria-label="New game" on.click={start_over()}>
+      <Icon name={icons.rotate_ccw}/> <span class="wide-only">"New game"</span>
+    </button>
+  </header>
+  if @shows_help { <Help on.close={@shows_help = false}/> }
+}
