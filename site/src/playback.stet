@@ -1,5 +1,6 @@
 // Runs the calf's half at a pace that can be followed. The pace never changes what the calf does.
 import ./session
+import ./sound
 
 pub var is_playing = false
 pub var is_fast = false
@@ -12,7 +13,7 @@ task play {
   restart on @step_count, @is_fast
 
   await sleep(if @is_fast { 900ms } else { 2200ms })
-  session.advance_calf()
+  advance()
 }
 
 // The next game's calf has to wait for its cue too.
@@ -30,7 +31,12 @@ pub fn toggle_speed() { @is_fast = not @is_fast }
 
 pub fn step() {
   pause()
+  advance()
+}
+
+fn advance() {
   session.advance_calf()
+  if @is_watching { sound.announce(session.game.hunt) }
 }
 
 pub fn skip_to_end() {

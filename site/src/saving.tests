@@ -57,3 +57,10 @@ test "a new game asks first, and then brings a new calf that outlasts a reload" 
   tab.reload()
   expect dice(tab) == fresh and not tab.is_visible("Sea 3")
 }
+
+test "the sound stays off once it's muted" {
+  tab = open_sea(3)
+  tab.click("Mute")
+  tab.reload()
+  expect tab.is_visible("Unmute")
+}

@@ -9,6 +9,7 @@ import ./rules/game { Game, Step, replay }
 import ./rules/sea { Sea, sea_count }
 import ./saving { Saved, opening_game }
 import ./scene/stage { Stage }
+import ./sound
 
 live saved = storage.slot("game", Saved {}, on.outside_change: follow_other_tab())
 
@@ -62,7 +63,7 @@ pub fn pick(face: Face) {
 }
 
 pub fn roll() {
-  if @picked is some(face) { press(:choose(:keep(face))) }
+  if @is_players_turn and @picked is some(face) { press(:choose(:keep(face))) }
 }
 
 // A step of the player's is followed by a short deaf spell, so that a double click can't take a
@@ -71,6 +72,8 @@ pub action press(step: Step) {
   skip if running
 
   take_step(step)
+  sound.announce(@game.hunt)
+  if @reaction is some(reaction) { sound.chirp(reaction) }
   await sleep(400ms)
 }
 

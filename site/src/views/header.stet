@@ -1,6 +1,7 @@
 import icons { Icon }
 import ../playback
 import ../session
+import ../sound
 import ./help { Help }
 
 pub view Header() {
@@ -19,6 +20,13 @@ pub view Header() {
   <header>
     <h1>"Teach the Calf to Roll"</h1>
     <span class="sea wide-only">"Sea {session.game.sea}"</span>
+    <button
+      class="ghost"
+      aria-label={if sound.is_on { "Mute" } else { "Unmute" }}
+      on.click={sound.toggle()}
+    >
+      <Icon name={if sound.is_on { icons.volume_2 } else { icons.volume_x }}/>
+    </button>
     <button class="ghost" aria-label="How to play" on.click={show_help()}>
       <Icon name={icons.book_open}/> <span class="wide-only">"How to play"</span>
     </button>
