@@ -39,7 +39,8 @@ canvas { display: block; width: 100%; height: auto }
   display: grid;
   grid-template-columns: minmax(0, 1fr) minmax(420px, 40%);
   gap: 12px 16px;
-  max-width: 1440px;
+  /* A short window gets a narrower game, so that the buttons stay in view under the picture. */
+  max-width: clamp(1120px, 310dvh - 1040px, 1500px);
   margin: 0 auto;
   padding: 12px 20px 16px;
 }

@@ -1,5 +1,6 @@
 import test_tabs { BrowserTab, css, open_tab, wait }
-import ./driving { dice, keep, open_sea, push, send, text_of }
+import ./driving { dice, keep, open_game, open_sea, push, send, text_of }
+import ./rules/samples { taught_at_random }
 
 with test_tabs
 
@@ -85,4 +86,22 @@ test "the picture gilds the fish in reach, and the wave takes just those" {
   send(tab)
   wait(5s)
   expect fish_colors(tab) == ["gone", "gone", "gray"]
+}
+
+test "a full tree fits a phone, and owns up to its exceptions" {
+  game = taught_at_random(3)
+  tree = game.tree else panic("there were lessons")
+  exceptions = game.lessons.count(lesson => not tree.fits(lesson))
+  tab = open_game(game)
+  tab.resize(360, 740)
+  expect tab.count(css(".rule")) == 5 and not tab.overflows_horizontally(css("html, .rule, .tray"))
+  expect exceptions > 1 and tab.count(css(".tree .odd")) == exceptions
+  expect tab.is_visible("{exceptions} exceptions")
+  tab.click(css(".node:nth-child(1 of :has(.odd)) .rule"))
+  expect tab.has_text(css(".exception"), "An exception: the calf would")
+}
+
+test "clicking at random breaks nothing" {
+  set_time_limit(120s)
+  open_sea(3).run_random_steps(40)
 }

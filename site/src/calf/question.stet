@@ -8,7 +8,7 @@ pub table Question  | text: Str {
   has_every_fish    | "Is every fish in reach?"
   has_any_fish      | "Is any fish in reach?"
   has_four_fish     | "Are 4+ fish in reach?"
-  has_half_the_fish | "Are half the fish in reach?"
+  has_half_the_fish | "Are at least half the fish in reach?"
   match_adds_four   | "Could one more match add 4+ fish?"
   match_tips_floe   | "Is the floe one match from tipping?"
   has_three_alike   | "Do 3+ dice match?"

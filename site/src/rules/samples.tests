@@ -36,6 +36,17 @@ pub fn taught_carefully(sea: Sea) -> Game {
   game
 }
 
+// Keeps any old die and never stops, which gives the calf as much to puzzle over as it can get.
+pub fn taught_at_random(sea: Sea) -> Game {
+  var game = Game(sea)
+  while game.phase == :teaching {
+    face = game.hunt.now.dice[game.steps.size % 6]
+    expect game.apply(if game.hunt.is_over() { :swim_on } else { :choose(:keep(face)) })
+  }
+
+  game
+}
+
 pub fn played_out(take game: Game) -> Game {
   var rest = game
   while rest.phase == :watching {

@@ -70,6 +70,7 @@ fn draw_ledge(pen: Pen, ledge: Ledge) {
 
 // This is drawn after the water, which would dim it.
 pub fn label_ice(pen: Pen, motion: Motion) {
+  if motion.stage.outcome is not none { return }
   ice = motion.stage.floe.ice
   posed(
     pen,

@@ -50,6 +50,7 @@ fn paint(pen: Pen, motion: Motion) {
   backdrop.draw_surface(pen, motion)
   ice.label_ice(pen, motion)
   swell.label_wave(pen, motion)
+  swell.label_catch(pen, motion)
 }
 
 fn describe(stage: Stage) -> Text {

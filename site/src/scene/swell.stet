@@ -42,3 +42,23 @@ pub fn label_wave(pen: Pen, motion: Motion) {
   fill_oval(pen, motion.crest_x(), y, 24.0, 18.0, "#0b2545d8")
   write(pen, "{motion.stage.wave.height()}", motion.crest_x(), y + 1.0, 24, "#fff")
 }
+
+// The catch floats up where the wave was.
+pub fn label_catch(pen: Pen, motion: Motion) {
+  outcome = motion.stage.outcome else return
+  if motion.stage.is_finale { return }
+  fish = if outcome is :sent(wave) { motion.stage.floe.fish_washed_by(wave) } else { 0 }
+  text = if fish > 0 {
+    "+{fish} fish"
+  } else if outcome is :sent(_) {
+    "Too low"
+  } else {
+    "Collapsed!"
+  }
+
+  shown = ((motion.since_outcome - 0.6) * 4.0).clamp(0.0, 1.0)
+  posed(pen, Pose { x: 300.0, y: 140.0 - 24.0 * shown, opacity: shown }, () => {
+    write(pen, text, 0.0, 3.0, 46, "#0b2545b0")
+    write(pen, text, 0.0, 0.0, 46, if fish > 0 { "#ffd66b" } else { "#fff" })
+  })
+}

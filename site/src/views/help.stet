@@ -33,7 +33,7 @@ pub view Help(on.close) {
     <h2>"How the calf learns"</h2>
     <p>
       "Every roll and every send is a lesson. The calf sees what you chose, and not whether it paid"
-      " off. It finds the tree that repeats most of your choices, with up to {max_questions} of"
+      " off. It finds the small tree that repeats most of your choices, from up to {max_questions} of"
       " these questions. An exception uses up a question, or is ignored."
     </p>
     <ul class="questions">

@@ -17,11 +17,14 @@
 #speech b { display: block }
 #speech::before { content: ""; position: absolute; left: -6px; top: calc(50% - 7px); width: 14px; height: 14px; rotate: 45deg; background: inherit }
 
+.learned { display: grid; gap: 14px; text-align: center; text-wrap: balance }
+.learned > p { margin: 0; font: italic 1.25rem var(--font-heading) }
+
 .legend { display: flex; flex-wrap: wrap; gap: 2px 16px; justify-content: center; margin: 0; padding: 0; color: var(--faint); font-size: 0.87rem }
 .legend li { display: flex; gap: 6px; align-items: center; margin: 0 }
 .hint { margin-top: -16px }
 
 .welcome { padding: 0 16px }
-.welcome h2 { margin: 0 0 24px; font-size: 1.7rem; line-height: 1.2; letter-spacing: 0 }
+.welcome h2 { margin: 0 0 24px; font: 700 1.9rem/1.15 var(--font-heading); letter-spacing: 0 }
 .welcome ol { display: grid; gap: 16px; margin: 0; padding-left: 22px; color: var(--faint); font-size: 1.06rem }
 .welcome b, .welcome li::marker { color: var(--wave); font-weight: 700 }

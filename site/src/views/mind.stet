@@ -13,7 +13,13 @@ pub view Mind() {
       <p id="speech" aria-live="polite"><Speech/></p>
     </div>
     if session.game.tree is some(tree) {
-      <Diagram tree={tree} lessons={session.game.lessons} lit={session.decision?.branch}/>
+      <div class="learned">
+        if tree is :rule(_) { <p>"So far, the calf has one rule for every roll:"</p> }
+        <Diagram tree={tree} lessons={session.game.lessons} lit={session.decision?.branch}/>
+        if tree is :rule(_) and session.game.phase == :teaching {
+          <small>"Do something else, and it will look for a question that explains why."</small>
+        }
+      </div>
       <Legend tree={tree} lessons={session.game.lessons}/>
     } else {
       <Welcome/>

@@ -9,3 +9,9 @@ p b { color: var(--peach) }
 .ranks li { align-content: center; margin: 0; padding: 4px 2px; border-radius: 6px; background: var(--night); color: var(--faint); font-size: 0.85rem }
 .ranks small { color: inherit }
 .ranks [aria-current="true"] { background: var(--peach); color: var(--night) }
+
+@media (max-width: 600px) {
+  .results { padding-inline: 12px }
+  .ranks li { font-size: 0.78rem; line-height: 1.25 }
+  .ranks small { display: block }
+}
