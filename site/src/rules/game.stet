@@ -25,6 +25,12 @@ pub type Game {
   // The tree depends on the lessons, and on nothing else.
   claim @tree == learn(@lessons)
   claim (@tree is none) == @lessons.is_empty()
+  // The calf starts after exactly ten hunts, and the game ends after exactly ten more.
+  claim match @phase {
+    :teaching => @own_hunts.size < 10 and @calf_hunts.is_empty()
+    :watching => @own_hunts.size == 10 and @calf_hunts.size < 10
+    :finished => @own_hunts.size == 10 and @calf_hunts.size == 10
+  }
 
 pub fn Game.new(sea: Sea) -> Game {
   claim result.lessons.is_empty()
