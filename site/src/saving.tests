@@ -1,4 +1,4 @@
-import test_tabs { css, open_blank_tab, wait }
+import test_tabs { css, open_blank_tab }
 import ./driving { dice, keep, open_sea, push, send, text_of }
 
 with test_tabs
@@ -63,4 +63,11 @@ test "the sound stays off once it's muted" {
   tab.click("Mute")
   tab.reload()
   expect tab.is_visible("Unmute")
+}
+
+test "the calf has something to say after a reload between hunts" {
+  tab = open_sea(3)
+  send(tab)
+  tab.reload()
+  expect text_of(tab, "#speech") == "I remember it all. What's next?"
 }

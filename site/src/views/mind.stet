@@ -41,7 +41,11 @@ view Speech() {
       <b>"So I'll {words.plan(@hunt.now, decision.choice)}."</b>
     }
   } else if session.decision is some(decision) {
-    if session.reaction is some(reaction) { "{reaction.words} " }
+    if session.reaction is some(reaction) {
+      "{reaction.words} "
+    } else if @hunt.is_over() {
+      "I remember it all. What's next?"
+    }
     if not @hunt.is_over() { <b>"Here I'd {words.plan(@hunt.now, decision.choice)}."</b> }
   } else if @hunt.is_over() {
     "Six alike! There was nothing to decide."

@@ -1,7 +1,7 @@
 .tray { display: grid; gap: 10px; padding: 20px 20px 16px; outline: none }
 .top { display: flex; flex-wrap: wrap; gap: 10px 32px; align-items: center; justify-content: center }
 
-.dice { display: grid; grid-template-columns: repeat(6, 1fr); gap: 10px; flex: 0 1 420px }
+.dice { display: grid; grid-template-columns: repeat(6, 1fr); gap: 10px; flex: 1 1 320px; max-width: 420px }
 .dice.lost { --held: var(--risk) }
 .dice button { display: block; padding: 0; opacity: 1; border-radius: 22%; transition: translate 150ms }
 .dice button:enabled:hover { translate: 0 -3px }
