@@ -20,6 +20,9 @@ test "each of the calf's decisions shows its branch, and is then carried out" {
   expect text_of(tab, "#speech") == "Is the next roll safe? Yes. So I'll keep three 2s."
   expect text_of(tab, ".node.lit") == "Is the next roll safe? | yes Keep the biggest set"
   expect tab.count(css(".dice [aria-pressed=true]")) == 3
+  expect text_of(tab, ".rolls li") == "safe | safe | risky"
+  expect List.filled_by(6, i => tab.count(css(".dice button:nth-child({i + 1}) circle")))
+    == [2, 6, 2, 2, 1, 4]
   tab.click("Step")
   expect dice(tab) == "2 4 2 2 4 6"
   tab.click("Step")

@@ -1,6 +1,6 @@
 import test_tabs { css, wait }
 import ../driving { keep, open_game, open_sea, push, send, text_of }
-import ../rules/samples { played_out, taught_carefully }
+import ../rules/samples { played_out, taught_at_random, taught_carefully }
 
 with test_tabs
 
@@ -23,9 +23,18 @@ test "a whole game is taught by hand, played out by the calf, and reported" {
     == "With your floes and dice, the calf would have caught 46 to your 46."
       + " Over 1,000 practice floes, it averages 47 fish in ten hunts."
   expect text_of(tab, ".ranks [aria-current=true]") == "Wave maker 44+"
+  expect text_of(tab, "#speech b") == "I caught 45 fish by myself!"
   tab.click("Teach a new calf")
   expect text_of(tab, "#caption") == "Your hunt 1 of 10"
     and text_of(tab, "#score") == "0 fish in all"
+}
+
+test "a muddled calf's catch on the player's floes isn't the player's own" {
+  game = played_out(taught_at_random(3))
+  alone = catch_alone(game.tree else panic("there were lessons"), 3, 10)
+  expect alone != game.caught_by(:player)
+  expect open_game(game)
+    .has_text(css("#report"), "caught {alone} to your {game.caught_by(:player)}.")
 }
 
 test "the best score is kept, and a lower one doesn't replace it" {

@@ -47,6 +47,7 @@ test "a rule opens on just the choices that taught it" {
   expect text_of(tab, ".moves li")
     == "Sent three 6s before a risky roll 6 of 11 fish in reach, thin ice"
   expect tab.name_of(css(".small-dice")) == "6 1 6 1 6 5"
+  expect tab.count(css(".small-dice .held circle")) == 18
 }
 
 test "the calf waits while the player looks back" {
