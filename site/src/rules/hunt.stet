@@ -78,6 +78,18 @@ pub fn Hunt.play(edit self, choice: Choice) -> Bool {
   claim @now.floe == old @now.floe
   claim if result and choice == :send { @is_over() and @caught() == (old @now).fish_in_reach() }
 
+  // Any number that was rolled can be kept, and a kept die is never lost.
+  claim if old @outcome is none and choice is :keep(face) and (old @now).dice.has(face) {
+    result and every i in 0..dice_count { (old @now).dice[i] != face or @now.dice[i] == face }
+  }
+
+  // Sending never passes over a set that would have caught more.
+  claim if result and choice == :send {
+    every die in (old @now).dice {
+      @now.floe.fish_washed_by(wave_of((old @now).dice, die)) <= @caught()
+    }
+  }
+
   // A wave collapses just when a risky roll adds no die to it.
   claim if result and choice is :keep(face) {
     (@outcome is some(:collapsed(_)))
