@@ -13,6 +13,11 @@ pub data Wave { face: Face, size: Int } where 0 <= size <= dice_count
 pub fn Wave.height(self) -> Int { @face * @size }
 
 pub fn wave_of(dice: Dice, face: Face) -> Wave {
+  claim result.face == face and result.size == dice.count(die => die == face)
+
+  // Matching dice add up to the wave's height.
+  claim result.height() == dice.sum(die => if die == face { Int(die) } else { 0 })
+
   Wave { face, size: dice.count(die => die == face) }
 }
 

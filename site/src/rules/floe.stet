@@ -24,17 +24,28 @@ pub fn Floe.is_washed(self, ledge: Ledge, wave: Wave) -> Bool {
 
 pub fn Floe.fish_washed_by(self, wave: Wave) -> Int {
   claim 0 <= result <= @fish()
-  claim if wave.size >= @ice.tips_at { result == @fish() }
+
+  // Four alike tip thin ice and five tip thick ice. Any other wave gets the ledges that it reaches.
+  claim if wave.size >= (if @ice == :thin { 4 } else { 5 }) {
+    result == @fish() and result == @ledges.sum(ledge => ledge.fish)
+  } else {
+    result
+      == @ledges.sum(ledge => if ledge.height <= wave.face * wave.size { ledge.fish } else { 0 })
+  }
 
   @ledges.sum(ledge => if @is_washed(ledge, wave) { ledge.fish } else { 0 })
 }
 
+// The wave is one of the sets on the table, and none of the others would catch more.
+pub spec fn Floe.is_best_wave(self, wave: Wave, dice: Dice) -> Bool {
+  dice.has(wave.face)
+    and wave == wave_of(dice, wave.face)
+    and every die in dice { @fish_washed_by(wave_of(dice, die)) <= @fish_washed_by(wave) }
+}
+
 // The wave that the pod sends: the one that catches most, or the highest of those that tie.
 pub fn Floe.best_wave(self, dice: Dice) -> Wave {
-  claim dice.has(result.face) and result == wave_of(dice, result.face)
-  claim every die in dice {
-    @fish_washed_by(wave_of(dice, die)) <= @fish_washed_by(result)
-  }
+  claim @is_best_wave(result, dice)
 
   var best = wave_of(dice, dice[0])
   for die in dice {

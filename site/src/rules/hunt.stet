@@ -45,10 +45,28 @@ pub type Hunt {
   claim every move in @moves {
     if move.choice is :keep(face) { move.situation.dice.has(face) }
   }
+  claim was_rolled(@now, @throws) and every move in @moves { was_rolled(move.situation, @throws) }
+  // Whether it's sent or goes by itself, the wave is the best one on the table.
+  claim if @outcome is some(:sent(wave)) { @now.floe.is_best_wave(wave, @now.dice) }
+
+// Each die shows what it landed on in one of the throws so far.
+spec fn was_rolled(seen: Situation, throws: Throws) -> Bool {
+  every i in 0..dice_count {
+    any roll in 0..=seen.rerolls { seen.dice[i] == throws[roll][i] }
+  }
+}
+
+spec fn are_all_alike(dice: Dice) -> Bool { dice.all(die => die == dice[0]) }
 
 // A first roll of six alike leaves nothing to choose, so that wave goes at once.
 pub fn Hunt.new(floe: Floe, throws: Throws) -> Hunt {
   claim result.moves.is_empty() and result.now == Situation { floe, dice: throws[0], rerolls: 0 }
+  claim result.throws == throws
+  claim if are_all_alike(throws[0]) {
+    result.outcome is some(:sent(_))
+  } else {
+    result.outcome is none
+  }
 
   now = Situation { floe, dice: throws[0], rerolls: 0 }
   Hunt { throws, now, outcome: forced_outcome(now) }
@@ -63,6 +81,7 @@ pub fn Hunt.is_over(self) -> Bool { @outcome is not none }
 
 pub fn Hunt.caught(self) -> Int {
   claim 0 <= result <= @now.floe.fish()
+  claim result == if @outcome is some(:sent(_)) { @now.fish_in_reach() } else { 0 }
 
   if @outcome is some(:sent(wave)) { @now.floe.fish_washed_by(wave) } else { 0 }
 }
@@ -75,12 +94,28 @@ pub fn Hunt.play(edit self, choice: Choice) -> Bool {
     @moves == old @moves + [Move { situation: old @now, choice }]
   }
 
-  claim @now.floe == old @now.floe
-  claim if result and choice == :send { @is_over() and @caught() == (old @now).fish_in_reach() }
+  claim @now.floe == old @now.floe and @throws == old @throws
+  claim if choice == :send { @now == old @now }
+  claim if result and choice == :send {
+    @outcome is some(:sent(_)) and @caught() == (old @now).fish_in_reach()
+  }
 
   // Any number that was rolled can be kept, and a kept die is never lost.
   claim if old @outcome is none and choice is :keep(face) and (old @now).dice.has(face) {
     result and every i in 0..dice_count { (old @now).dice[i] != face or @now.dice[i] == face }
+  }
+
+  // Keeping uses up one roll, and the dice that weren't kept land as that throw says.
+  claim if result and choice is :keep(face) {
+    @now.rerolls == old @now.rerolls + 1 and every i in 0..dice_count {
+      (old @now).dice[i] == face or @now.dice[i] == @throws[@now.rerolls][i]
+    }
+  }
+
+  // A wave that didn't collapse goes by itself just after the third reroll, or with six alike.
+  claim if result and @outcome is not some(:collapsed(_)) {
+    (@outcome is some(:sent(_)))
+      == (choice == :send or @now.rerolls == 3 or are_all_alike(@now.dice))
   }
 
   // Sending never passes over a set that would have caught more.
