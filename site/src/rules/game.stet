@@ -31,9 +31,31 @@ pub type Game {
     :watching => @own_hunts.size == 10 and @calf_hunts.size < 10
     :finished => @own_hunts.size == 10 and @calf_hunts.size == 10
   }
+  // The lessons are just the choices that were played in the player's hunts, in order.
+  claim @lessons
+    == @own_hunts.flat_map(hunt => hunt.moves) + if @phase == :teaching { @hunt.moves } else { [] }
+  // The tree made every choice in the calf's hunts, so a look back can ask it for their branches.
+  claim every hunt in @calf_hunts { is_played_by(hunt, @tree) }
+  claim @phase == :teaching or is_played_by(@hunt, @tree)
+  // No hunt is left unfinished, and no method can change one that has been left.
+  claim @own_hunts.all(hunt => hunt.is_over()) and @calf_hunts.all(hunt => hunt.is_over())
+  claim every method {
+    begins_with(@own_hunts, old @own_hunts) and begins_with(@calf_hunts, old @calf_hunts)
+  }
+
+spec fn is_played_by(hunt: Hunt, tree: Tree?) -> Bool {
+  every move in hunt.moves {
+    tree is some(grown) and move.choice == grown.decide(move.situation).choice
+  }
+}
+
+spec fn begins_with(hunts: [Hunt], earlier: [Hunt]) -> Bool {
+  earlier.size <= hunts.size and hunts[..earlier.size] == earlier
+}
 
 pub fn Game.new(sea: Sea) -> Game {
-  claim result.lessons.is_empty()
+  claim result.lessons.is_empty() and result.steps.is_empty() and result.own_hunts.is_empty()
+  claim result.sea == sea and result.hunt == hunt_in(sea, 0)
 
   Game { sea, hunt: hunt_in(sea, 0) }
 }
@@ -56,6 +78,9 @@ pub fn Game.apply(edit self, step: Step) -> Bool {
     @lessons == old @lessons
   }
 
+  // That same choice is the one that's played.
+  claim if result and step is :choose(choice) { @hunt == (old @hunt).after(choice) }
+
   // The player may make any legal choice in the first half, and none after it.
   claim if step is :choose(choice) {
     result
@@ -74,7 +99,29 @@ pub fn Game.apply(edit self, step: Step) -> Bool {
       and @hunt.moves.last() is some(move)
       and move.situation == old @hunt.now
       and move.choice == tree.decide(move.situation).choice
+      and @hunt == (old @hunt).after(move.choice)
   }
+
+  // The pod can swim on from any hunt that's over. That hunt is put away as it ended, and the next
+  // is the sea's own, whatever was chosen before.
+  claim if step == :swim_on {
+    result == (old @phase != :finished and (old @hunt).is_over())
+  }
+
+  claim if result and step == :swim_on {
+    @own_hunts + @calf_hunts == old @own_hunts + old @calf_hunts + [old @hunt]
+      and @hunt
+        == if @phase == :finished {
+          old @hunt
+        } else {
+          hunt_in(@sea, @own_hunts.size + @calf_hunts.size)
+        }
+  } else {
+    @own_hunts == old @own_hunts and @calf_hunts == old @calf_hunts
+  }
+
+  // The sea and the steps are all that's saved, so no step may be left out.
+  claim @sea == old @sea and if result { @steps == old @steps + [step] }
 
   is_allowed = match step {
     :choose(choice) => @teach(choice)
@@ -120,6 +167,11 @@ pub fn Game.hunter(self) -> Hunter {
 
 // A hunter's hunts so far, including the one that's on the table.
 pub fn Game.hunts_by(self, hunter: Hunter) -> List<Hunt> {
+  claim if hunter == :player { result.flat_map(hunt => hunt.moves) == @lessons }
+  claim if hunter == :calf {
+    every hunt in result { is_played_by(hunt, @tree) }
+  }
+
   done = if hunter == :player { @own_hunts } else { @calf_hunts }
   if hunter == @hunter() and @phase != :finished { done + [@hunt] } else { done }
 }
@@ -129,4 +181,11 @@ pub fn Game.hunt_number(self) -> Int { @hunts_by(@hunter()).size }
 
 pub fn Game.caught_by(self, hunter: Hunter) -> Int { @hunts_by(hunter).sum(hunt => hunt.caught()) }
 
-pub fn Game.score(self) -> Int { @caught_by(:player) + @caught_by(:calf) }
+pub fn Game.score(self) -> Int {
+  // Each hunt of both halves counts once.
+  claim result
+    == (@own_hunts + @calf_hunts).sum(hunt => hunt.caught())
+      + if @phase == :finished { 0 } else { @hunt.caught() }
+
+  @caught_by(:player) + @caught_by(:calf)
+}

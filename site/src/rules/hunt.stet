@@ -86,6 +86,13 @@ pub fn Hunt.caught(self) -> Int {
   if @outcome is some(:sent(wave)) { @now.floe.fish_washed_by(wave) } else { 0 }
 }
 
+// `play`, in a form that a claim can call.
+pub fn Hunt.after(self, choice: Choice) -> Hunt {
+  var hunt = copy self
+  _ = hunt.play(choice)
+  hunt
+}
+
 // Returns false, and changes nothing, if the hunt is over or no die shows the face to keep.
 pub fn Hunt.play(edit self, choice: Choice) -> Bool {
   claim result == (old @outcome is none and (old @now).allows(choice))
