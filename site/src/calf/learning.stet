@@ -11,7 +11,10 @@ const max_questions_in_a_row = 3
 // A calf that has seen nothing has no tree at all, since there's no instinct to fall back on.
 pub fn learn(lessons: [Move]) -> Tree? {
   claim (result is none) == lessons.is_empty()
-  claim if result is some(tree) { is_taught_by(tree, lessons) and tree.size() <= max_questions }
+  claim if result is some(tree) { is_taught_by(tree, lessons) }
+
+  // These are README.md's numbers, so that a change to the constants can't pass unnoticed.
+  claim if result is some(tree) { tree.size() <= 4 and tree.depth() <= 3 }
 
   if lessons.is_empty() { return none }
   grow(best_outline(lessons, max_questions, max_questions_in_a_row), lessons)
@@ -34,7 +37,8 @@ pub spec fn is_taught_by(tree: Tree, lessons: [Move]) -> Bool {
 
 fn grow(outline: Outline, lessons: [Move]) -> Tree {
   require lessons.size > 0
-  claim is_taught_by(result, lessons) and result.size() <= outline.size()
+  claim is_taught_by(result, lessons)
+  claim result.size() <= outline.size() and result.depth() <= outline.depth()
 
   :fork(question, yes, no) = outline else return :rule(commonest_habit(lessons))
   yeses = lessons.filter(it => question.answer(it.situation))

@@ -15,6 +15,15 @@ pub spec fn Outline.size(self) -> Int {
   }
 }
 
+pub spec fn Outline.depth(self) -> Int {
+  claim result >= 0
+
+  match self {
+    :end => 0
+    :fork(_, yes, no) => 1 + max(yes.depth(), no.depth())
+  }
+}
+
 // A lesson's answer to each question, and whether each habit fits it. The search needs these
 // thousands of times, so they're worked out once.
 data Note { answers: List<Bool>, fits: List<Bool> }
@@ -24,7 +33,7 @@ data Proposal { outline: Outline, fitted: Int, questions: Int = 0 }
 // The outline that fits most lessons with up to `budget` questions, and up to `depth` on a branch.
 // Of those that tie, it's the one with the fewest questions, and then the first to be tried.
 pub fn best_outline(lessons: [Move], budget: Size, depth: Size) -> Outline {
-  claim result.size() <= budget
+  claim result.size() <= budget and result.depth() <= depth
 
   notes = lessons.map(lesson => Note {
     answers: Question.all.map(question => question.answer(lesson.situation)),
@@ -36,7 +45,7 @@ pub fn best_outline(lessons: [Move], budget: Size, depth: Size) -> Outline {
 
 // `group` has the positions of the notes that reach this part of the tree.
 fn search(notes: [Note], group: [Int], budget: Size, depth: Size) -> Proposal {
-  claim result.outline.size() <= budget
+  claim result.outline.size() <= budget and result.outline.depth() <= depth
 
   var best = Proposal { outline: :end, fitted: most_fitted(notes, group) }
   if budget == 0 or depth == 0 or best.fitted == group.size { return best }

@@ -18,6 +18,14 @@ pub spec fn Tree.size(self) -> Int {
   }
 }
 
+// The most questions on any one branch.
+pub spec fn Tree.depth(self) -> Int {
+  match self {
+    :rule(_) => 0
+    :ask(_, yes, no) => 1 + max(yes.depth(), no.depth())
+  }
+}
+
 pub fn Tree.question_count(self) -> Int {
   claim result == @size()
 
@@ -35,6 +43,7 @@ pub fn Tree.decide(self, now: Situation) -> Decision {
   claim leads_to(self, result.branch, result.habit)
   claim every step in result.branch { step.is_yes == step.question.answer(now) }
   claim result.choice == result.habit.choose(now.dice)
+  claim result.branch.size <= @depth()
 
   // No tree, however it was grown, keeps a die that wasn't rolled.
   claim if result.choice is :keep(face) { now.dice.has(face) }
