@@ -15,17 +15,37 @@ pub fn Habit.choose(self, dice: Dice) -> Choice {
   claim (result == :send) == (self == :send)
   claim if result is :keep(face) { dice.has(face) }
   claim if self is :nearest(face) and dice.has(face) { result == :keep(face) }
+  claim if result is :keep(kept) {
+    every other in dice { @keeps_before(kept, other, dice) }
+  }
 
   if self == :send { return :send }
 
   // A tie goes to the higher number.
   var best = wave_of(dice, dice[0])
-  for die in dice {
+  for at, die in dice {
+    invariant dice.has(best.face) and best == wave_of(dice, best.face)
+    invariant every other in dice[..at] { @keeps_before(best.face, other, dice) }
+
     wave = wave_of(dice, die)
     if (@liking(wave), wave.face) > (@liking(best), best.face) { best = wave }
   }
 
   :keep(best.face)
+}
+
+// The other number doesn't suit the habit better, or as well if it's the higher of the two.
+spec fn Habit.keeps_before(self, kept: Face, other: Face, dice: Dice) -> Bool {
+  if other > kept { @prefers(kept, other, dice) } else { not @prefers(other, kept, dice) }
+}
+
+spec fn Habit.prefers(self, one: Face, other: Face, dice: Dice) -> Bool {
+  match self {
+    :send => false
+    :biggest_set => dice.count(die => die == one) > dice.count(die => die == other)
+    :tallest_wave => wave_of(dice, one).height() > wave_of(dice, other).height()
+    :nearest(face) => max(one - face, face - one) < max(other - face, face - other)
+  }
 }
 
 fn Habit.liking(self, wave: Wave) -> Int {
