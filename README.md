@@ -22,7 +22,7 @@ The browser keeps your best score and the game that you last moved in. A link su
 
 ## How the calf learns
 
-Each time you roll or send, what you saw and what you chose make a lesson. How it turned out doesn't count, and nor does a wave that went by itself. The calf has ten questions that it can ask, such as "Is the next roll safe?", and nine habits, such as "Keep the biggest set". It searches the trees of up to four questions, with up to three on a branch, for the one that repeats most of your choices. A tie goes to the smaller tree, and then to a fixed order. With no lessons, it has no tree.
+Each time you roll or send, what you saw and what you chose make a lesson. How it turned out doesn't count, and nor does a wave that went by itself. The calf has ten questions that it can ask, such as "Is the next roll safe?", and nine habits, such as "Keep the biggest set". It searches the trees of up to four questions, with up to three on a branch, for the one that repeats most of your choices. A tie goes to the smaller tree, and then to a fixed order: the top question that comes first on the page of help, then the smaller yes side, and so on down each side. A rule takes the first habit that fits best, in the order of calf/habit.stet. With no lessons, it has no tree.
 
 At the end it's ranked by its average on 1,000 practice floes, which are the same for every calf. The rank isn't part of the score.
 

@@ -87,3 +87,61 @@ test "no small tree fits more lessons, and none with fewer questions fits as man
     expect best_fit(lessons, tree.question_count() - 1, 3) < fitted
   }
 }
+
+data Candidate { tree: Tree, fitted: Int }
+
+// A second model, for ties. It lists every tree with just this many questions, in README.md's
+// order.
+fn trees_in_order(lessons: [Move], questions: Int, depth: Int) -> List<Candidate> {
+  if lessons.is_empty() or questions >= 2.pow(depth) { return [] }
+  if questions == 0 {
+    rules = habits.map(habit => Candidate {
+      tree: :rule(habit),
+      fitted: lessons.count(it => habit.fits(it)),
+    })
+
+    return [first_of_the_best(rules)]
+  }
+
+  var found = List<Candidate>()
+  for question in Question.all {
+    yeses = lessons.filter(it => question.answer(it.situation))
+    noes = lessons.filter(it => not question.answer(it.situation))
+    for left in 0..questions {
+      no_sides = trees_in_order(noes, questions - 1 - left, depth - 1)
+      for yes in trees_in_order(yeses, left, depth - 1) {
+        for no in no_sides {
+          found.push(Candidate {
+            tree: :ask(question, yes.tree, no.tree),
+            fitted: yes.fitted + no.fitted,
+          })
+        }
+      }
+    }
+  }
+
+  found
+}
+
+fn first_of_the_best(candidates: [Candidate]) -> Candidate {
+  most = candidates.map(it => it.fitted).max()
+  candidates.first_where(it => it.fitted == most) else panic("there's always a tree of one rule")
+}
+
+test "of the trees that tie, the calf takes the first in the fixed order" {
+  lessons = muddled_lessons(each(1..=20), each(2, 5, 10))
+  all = [0, 1, 2, 3, 4].flat_map(questions => trees_in_order(lessons, questions, 3))
+  expect learn(lessons) == first_of_the_best(all).tree
+}
+
+// A saved game grows its tree again, so a change to either order would change somebody's calf.
+test "the questions and the habits stay in the order that settles ties" {
+  expect Question.all == [
+    :is_safe, :has_every_fish, :has_any_fish, :has_four_fish, :has_half_the_fish,
+    :match_adds_four, :match_tips_floe, :has_three_alike, :has_high_pair, :is_ice_thin,
+  ]
+  expect habits == [
+    :send, :biggest_set, :tallest_wave,
+    :nearest(6), :nearest(1), :nearest(5), :nearest(4), :nearest(3), :nearest(2),
+  ]
+}
