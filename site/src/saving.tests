@@ -71,3 +71,38 @@ test "the calf has something to say after a reload between hunts" {
   tab.reload()
   expect text_of(tab, "#speech") == "I remember it all. What's next?"
 }
+
+// As the first version saved it. Several trees fit its lessons equally well, and they score
+// differently.
+const old_save = `{"sea":6,"steps":[`
+  + `{"choose":{"keep":5}},{"choose":{"keep":6}},{"choose":"send"},"swim_on",`
+  + `{"choose":"send"},"swim_on",`
+  + `{"choose":{"keep":1}},{"choose":{"keep":3}},{"choose":{"keep":4}},"swim_on",`
+  + `{"choose":{"keep":5}},{"choose":{"keep":5}},{"choose":{"keep":5}},"swim_on",`
+  + `{"choose":"send"},"swim_on",`
+  + `{"choose":{"keep":3}},{"choose":"send"},"swim_on",`
+  + `{"choose":{"keep":5}},{"choose":"send"},"swim_on",`
+  + `{"choose":{"keep":2}},{"choose":{"keep":6}},{"choose":{"keep":5}},"swim_on",`
+  + `{"choose":{"keep":2}},{"choose":{"keep":4}},{"choose":{"keep":2}},"swim_on",`
+  + `{"choose":{"keep":6}},{"choose":{"keep":6}},{"choose":"send"},"swim_on"]}`
+
+test "a game that was saved by the first version has the same calf, and the same score" {
+  tab = open_blank_tab()
+  tab.store(:local, "game", old_save)
+  tab.visit("/")
+  expect tab.texts(css(".node")) == [
+    "Is the next roll safe?",
+    "yes Keep 5s, or the nearest",
+    "no Is any fish in reach?",
+    "yes Could one more match add 4+ fish?",
+    "yes Send the wave",
+    "no Keep the highest number",
+    "no Do 3+ dice match?",
+    "yes Keep 3s, or the nearest",
+    "no Keep 2s, or the nearest",
+  ]
+  tab.click("Skip to end")
+  expect text_of(tab, ".subtotal") == "16 | 25"
+  tab.reload()
+  expect text_of(tab, ".results h2 b") == "41 fish"
+}

@@ -1,4 +1,4 @@
-import ./samples { played_out, taught_carefully }
+import ./samples { played_out, taught_by_whim, taught_carefully }
 import ./sea { sea_count }
 
 test "a game has ten hunts in each half, and the score counts each once" (sea: Sea) {
@@ -35,4 +35,24 @@ test "a hunt can't be skipped, and a finished game takes no more steps" {
 test "a game's steps play back to the same game" (sea: Sea, steps: List<Step>) {
   game = replay(sea, steps)
   expect replay(sea, game.steps) == game
+}
+
+test "a whole game plays back the same, from wherever it was saved" {
+  whole = played_out(taught_by_whim(each(1..=3)))
+  var game = Game(whole.sea)
+  for step in whole.steps {
+    expect game.apply(step)
+    expect replay(game.sea, game.steps) == game
+  }
+
+  expect game == whole
+}
+
+// Only a game's steps are saved. These totals were recorded from the first version, so if they
+// change, then so do the floes, dice, trees or scores of games that people have saved and shared.
+test "a hundred games come out as they always have" {
+  games = List.filled_by(100, i => played_out(taught_by_whim(i + 1)))
+  expect games.sum(game => game.caught_by(:player)) == 2089
+  expect games.sum(game => game.caught_by(:calf)) == 2140
+  expect games.sum(game => game.sea * game.score()) == 217_585
 }

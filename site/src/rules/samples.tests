@@ -1,4 +1,5 @@
 // Values that several test files share.
+import random
 import ../calf/habit { Habit }
 import ./dice { Dice }
 import ./floe { Floe, Ledge }
@@ -42,6 +43,17 @@ pub fn taught_at_random(sea: Sea) -> Game {
   while game.phase == :teaching {
     face = game.hunt.now.dice[game.steps.size % 6]
     expect game.apply(if game.hunt.is_over() { :swim_on } else { :choose(:keep(face)) })
+  }
+
+  game
+}
+
+// Sends now and then, and otherwise keeps any die. That leaves many trees tied for the best.
+pub fn taught_by_whim(sea: Sea) -> Game {
+  var game = Game(sea), rng = random.new(sea)
+  while game.phase == :teaching {
+    choice: Choice = if rng.below(4) == 0 { :send } else { :keep(game.hunt.now.dice[rng.below(6)]) }
+    expect game.apply(if game.hunt.is_over() { :swim_on } else { :choose(choice) })
   }
 
   game
