@@ -27,27 +27,30 @@ pub view Review(game: Game) {
     @subject = none
   }
 
-  if @subject is some(subject) and game.tree is some(tree) {
+  if @subject is some(subject) {
     <dialog.Dialog aria-labelledby="review-title" on.close={@subject = none}>
       match subject {
-        :hunt(hunter, index) => <HuntReview game={game} tree={tree} hunter={hunter} index={index}/>
-        :rule(branch, habit) => <RuleReview game={game} tree={tree} branch={branch} habit={habit}/>
+        :hunt(hunter, index) => <HuntReview game={game} hunter={hunter} index={index}/>
+        :rule(branch, habit) => <RuleReview game={game} branch={branch} habit={habit}/>
       }
       <footer><button on.click={@subject = none}>"Close"</button></footer>
     </dialog.Dialog>
   }
 }
 
-view HuntReview(game: Game, tree: Tree, hunter: Hunter, index: Int) {
+view HuntReview(game: Game, hunter: Hunter, index: Int) {
   hunts = game.hunts_by(hunter)
   hunt = hunts.get(index) else return
 
   <Title text={words.hunt_name(hunter, index + 1)}/>
-  <Moves moves={hunt.moves} tree={tree} hunter={hunter}/>
+  // There's no tree yet if the first hunt opened with six alike.
+  if game.tree is some(tree) { <Moves moves={hunt.moves} tree={tree} hunter={hunter}/> }
   <p class="summary">{words.ending(hunt)}</p>
 }
 
-view RuleReview(game: Game, tree: Tree, branch: [Answer], habit: Habit) {
+view RuleReview(game: Game, branch: [Answer], habit: Habit) {
+  tree = game.tree else return
+
   <Title text={words.rule(habit)}/>
   <p class="summary">
     if not branch.is_empty() { <em>"{words.reasons(branch)} "</em> }

@@ -59,3 +59,12 @@ test "the calf waits while the player looks back" {
   tab.press("escape")
   expect text_of(tab, "#caption") == "The calf's hunt 1 of 10"
 }
+
+// Sea 1064 opens with six alike, so its first hunt is over before the calf has a tree.
+test "a hunt can be opened even if it taught nothing" {
+  tab = open_sea(1064)
+  expect text_of(tab, "#speech") == "Six alike! There was nothing to decide."
+  tab.click(css("button.slot"))
+  expect text_of(tab, "#review-title") == "Your hunt 1"
+  expect text_of(tab, ".summary").starts_with("Six alike! The floe tips over!")
+}
