@@ -1,5 +1,6 @@
-import test_tabs { css, open_blank_tab }
-import ./driving { dice, keep, open_sea, push, send, text_of }
+import test_tabs { css, open_blank_tab, wait }
+import ./driving { dice, keep, open_game, open_sea, push, send, text_of }
+import ./rules/samples { taught_carefully }
 
 with test_tabs
 
@@ -35,6 +36,15 @@ test "two tabs in one sea play one game" {
   expect dice(second) == "6 1 6 1 6 5" and second.is_disabled("Roll the others")
   send(second)
   expect text_of(first, "#news") == "A wave of 18 washes off 6 of 11 fish."
+}
+
+test "two tabs that run the calf at the same time end with the score that one would" {
+  set_time_limit(120s)
+  tabs = [open_game(taught_carefully(3)), open_sea(3)]
+  for tab in tabs { tab.click("Fast") }
+  for tab in tabs { tab.click("Let the calf hunt") }
+  wait(35s)
+  for tab in tabs { expect text_of(tab, ".results h2 b") == "91 fish" }
 }
 
 test "the game goes on when nothing can be saved" {

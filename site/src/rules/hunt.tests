@@ -1,4 +1,5 @@
 import ./samples { thick_floe }
+import ./sea { hunt_in }
 
 const first_roll: Dice = [5, 5, 1, 2, 3, 3]
 const no_five: Dice = [1, 1, 1, 2, 6, 6]
@@ -50,4 +51,20 @@ test "a die that wasn't rolled can't be kept, and a hunt that's over takes no mo
   expect hunt.play(:send)
   expect not hunt.play(:send)
   expect not hunt.play(:keep(5))
+}
+
+// Each of the 36 pairs of faces should come up about 200 times.
+test "any two of a hunt's 24 dice are fair, and tell nothing about each other" {
+  hunts = List.filled_by(7200, i => hunt_in(1 + i / 20, i % 20).throws)
+  for later in 0..24 {
+    for earlier in 0..later {
+      var counts = [0; 36]
+      for throws in hunts {
+        (one, other) = (throws[earlier / 6][earlier % 6], throws[later / 6][later % 6])
+        counts[6 * (one - 1) + other - 1] += 1
+      }
+
+      expect counts.all(count => 130 < count < 270)
+    }
+  }
 }
