@@ -58,4 +58,8 @@ fn Habit.liking(self, wave: Wave) -> Int {
 }
 
 // Whether this habit would have made the very choice that was made.
-pub fn Habit.fits(self, lesson: Move) -> Bool { @choose(lesson.situation.dice) == lesson.choice }
+pub fn Habit.fits(self, lesson: Move) -> Bool {
+  claim never panics
+
+  @choose(lesson.situation.dice) == lesson.choice
+}

@@ -1,8 +1,9 @@
 // Turns the player's choices into the calf's tree.
 import ../rules/hunt { Move }
 import ./habit { Habit, habits }
+import ./outline { Outline }
 import ./question { Question }
-import ./search { Outline, best_outline }
+import ./search { best_outline }
 import ./tree { Tree }
 
 pub const max_questions = 4

@@ -17,6 +17,8 @@ pub table Question  | text: Str {
 }
 
 pub fn Question.answer(self, now: Situation) -> Bool {
+  claim never panics
+
   match self {
     :is_safe => now.is_safe()
     :has_every_fish => now.fish_in_reach() == now.floe.fish()

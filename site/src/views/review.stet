@@ -43,8 +43,11 @@ view HuntReview(game: Game, hunter: Hunter, index: Int) {
   hunt = hunts.get(index) else return
 
   <Title text={words.hunt_name(hunter, index + 1)}/>
+
   // There's no tree yet if the first hunt opened with six alike.
-  if game.tree is some(tree) { <Moves moves={hunt.moves} tree={tree} hunter={hunter}/> }
+  if game.tree is some(tree) {
+    <Moves moves={hunt.moves} tree={tree} hunter={hunter}/>
+  }
   <p class="summary">{words.ending(hunt)}</p>
 }
 
