@@ -1,10 +1,12 @@
 // Turns the player's choices into the calf's tree.
 import ../rules/hunt { Move }
 import ./habit { Habit, habits }
-import ./outline { Outline }
+import ./outline { Outline, most_by_one_habit }
 import ./question { Question }
 import ./search { best_outline }
 import ./tree { Tree }
+
+part proofs/learning
 
 pub const max_questions = 4
 const max_questions_in_a_row = 3
@@ -17,8 +19,28 @@ pub fn learn(lessons: [Move]) -> Tree? {
   // These are README.md's numbers, so that a change to the constants can't pass unnoticed.
   claim if result is some(tree) { tree.size() <= 4 and tree.depth() <= 3 }
 
+  // No tree within those limits repeats more of the choices, or as many with fewer questions.
+  claim if result is some(tree) {
+    every rival: Tree {
+      if rival.size() <= 4 and rival.depth() <= 3 { not beats(rival, tree, lessons) }
+    }
+  }
+
   if lessons.is_empty() { return none }
-  grow(best_outline(lessons, max_questions, max_questions_in_a_row), lessons)
+  best = best_outline(lessons, max_questions, max_questions_in_a_row)
+  grown = grow(best, lessons)
+  prove every rival: Tree {
+    if rival.size() <= 4 and rival.depth() <= 3 { not beats(rival, grown, lessons) }
+  } by {
+    outline_does_as_well(rival, lessons)
+  }
+
+  grown
+}
+
+spec fn beats(rival: Tree, tree: Tree, lessons: [Move]) -> Bool {
+  rival.fitted(lessons) > tree.fitted(lessons)
+    or (rival.fitted(lessons) == tree.fitted(lessons) and rival.size() < tree.size())
 }
 
 // Every rule repeats a choice that was really made on its branch, and no other habit would repeat
@@ -40,12 +62,17 @@ fn grow(outline: Outline, lessons: [Move]) -> Tree {
   require lessons.size > 0
   claim is_taught_by(result, lessons)
   claim result.size() <= outline.size() and result.depth() <= outline.depth()
+  claim result.fitted(lessons) == outline.fitted(lessons)
 
   :fork(question, yes, no) = outline else return :rule(commonest_habit(lessons))
   yeses = lessons.filter(it => question.answer(it.situation))
   noes = lessons.filter(it => not question.answer(it.situation))
   if yeses.is_empty() or noes.is_empty() { return :rule(commonest_habit(lessons)) }
-  :ask(question, grow(yes, yeses), grow(no, noes))
+  (yes_side, no_side) = (grow(yes, yeses), grow(no, noes))
+  proof sides_add_up(question, yes_side, no_side, lessons)
+  prove identical(yeses, lessons.filter(it => question.answer(it.situation)))
+  prove identical(noes, lessons.filter(it => not question.answer(it.situation)))
+  :ask(question, yes_side, no_side)
 }
 
 fn commonest_habit(lessons: [Move]) -> Habit {
@@ -54,6 +81,8 @@ fn commonest_habit(lessons: [Move]) -> Habit {
   claim every other in habits {
     lessons.count(it => other.fits(it)) <= lessons.count(it => result.fits(it))
   }
+
+  claim Tree.rule(result).fitted(lessons) == most_by_one_habit(lessons)
 
   // Some habit fits the first lesson, so the commonest fits at least one.
   spec copycat: Habit = if lessons[0].choice is :keep(face) { :nearest(face) } else { :send }
@@ -69,5 +98,6 @@ fn commonest_habit(lessons: [Move]) -> Habit {
     if lessons.count(it => habit.fits(it)) > lessons.count(it => best.fits(it)) { best = habit }
   }
 
+  proof rule_fits_what_its_habit_does(best, lessons)
   best
 }

@@ -35,6 +35,25 @@ pub fn Tree.question_count(self) -> Int {
   }
 }
 
+// The habit at the end of the branch that these dice lead down.
+pub spec fn Tree.habit_for(self, now: Situation) -> Habit {
+  match self {
+    :rule(habit) => habit
+    :ask(question, yes, no) => if question.answer(now) {
+      yes.habit_for(now)
+    } else {
+      no.habit_for(now)
+    }
+  }
+}
+
+// How many of these choices the tree would repeat.
+pub spec fn Tree.fitted(self, lessons: [Move]) -> Int {
+  opaque
+
+  lessons.count(it => @habit_for(it.situation).fits(it))
+}
+
 // The page shows `branch` and `habit`, and the hunt gets `choice`.
 pub data Decision { branch: Branch, habit: Habit, choice: Choice }
 
@@ -42,7 +61,7 @@ pub fn Tree.decide(self, now: Situation) -> Decision {
   // The branch that's shown is a real one, is answered truly, and ends at the habit that chose.
   claim leads_to(self, result.branch, result.habit)
   claim every step in result.branch { step.is_yes == step.question.answer(now) }
-  claim result.choice == result.habit.choose(now.dice)
+  claim result.habit == @habit_for(now) and result.choice == result.habit.choose(now.dice)
   claim result.branch.size <= @depth()
 
   // No tree, however it was grown, keeps a die that wasn't rolled.
@@ -79,4 +98,8 @@ pub fn lessons_along(branch: [Answer], lessons: [Move]) -> List<Move> {
 }
 
 // Whether this tree would have made the very choice that was made.
-pub fn Tree.fits(self, lesson: Move) -> Bool { @decide(lesson.situation).choice == lesson.choice }
+pub fn Tree.fits(self, lesson: Move) -> Bool {
+  claim result == @habit_for(lesson.situation).fits(lesson)
+
+  @decide(lesson.situation).choice == lesson.choice
+}
