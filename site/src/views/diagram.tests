@@ -67,6 +67,12 @@ test "each decision's whole branch is spoken and lit, limbs and all, and nothing
     shown = branch_for(game, game.hunt.now)
     _ = seen.add(shown.rule)
     expect_lit(tab, shown)
+    if shown.habit.choose(game.hunt.now.dice) is :keep(face) {
+      kept = game.hunt.now.dice.count(die => die == face)
+      expect tab.count(css(".dice .held")) == kept
+      expect tab.count(css(".dice [aria-label$='{face}'] .held")) == kept
+    }
+
     expect game.apply(:let_calf_choose)
     tab.click("Step")
     if game.hunt.is_over() {
@@ -96,6 +102,7 @@ test "each rule has its whole branch, and just the choices that were made on it"
   set_time_limit(120s)
   game = taught_by_whim(sea)
   tab = open_game(game)
+  expect tab.is_visible("4 of 4 questions used")
   for index, shown in branches {
     lessons = game.lessons.filter(lesson => branch_for(game, lesson.situation) == shown)
     fitted = lessons.count(lesson => shown.habit.fits(lesson))

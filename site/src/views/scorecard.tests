@@ -1,6 +1,6 @@
 import test_tabs { css, wait }
 import ../driving { keep, open_game, open_sea, push, send, text_of }
-import ../rules/samples { taught_carefully }
+import ../rules/samples { taught_by_whim, taught_carefully }
 
 with test_tabs
 
@@ -67,4 +67,35 @@ test "a hunt can be opened even if it taught nothing" {
   tab.click(css("button.slot"))
   expect text_of(tab, "#review-title") == "Your hunt 1"
   expect text_of(tab, ".summary").starts_with("Six alike! The floe tips over!")
+}
+
+// The dice were 1 1 5 4 4 1, then 1 1 2 5 3 1, then 5 3 5 2 3 4. The tree is listed in
+// saving.tests.
+test "a look back at your own hunt has what you kept, what the calf would do instead, and the end" {
+  tab = open_game(taught_by_whim(6))
+  tab.click("Your hunt 3: 0 of 14 fish")
+  expect tab.texts(css(".moves b")) == [
+    "Kept three 1s for a safe roll",
+    "Kept one 3 for a risky roll",
+    "Kept one 4 for a risky roll",
+  ]
+  expect [1, 2, 3].map(row => tab.count(css(".moves li:nth-child({row}) .held circle")))
+    == [3, 3, 4]
+  expect tab.texts(css(".moves .why"))
+    == ["An exception: the calf would keep one 5.", "An exception: the calf would send the wave."]
+  expect text_of(tab, ".summary") == "No new 4. The wave collapses, and the fish get away."
+  tab.click("Close")
+
+  // Hunt 5 caught nothing either, but its wave was sent.
+  expect [3, 5].map(hunt => tab.count(css(".player li:nth-child({hunt}) .lost"))) == [1, 0]
+}
+
+test "a rule that's open closes when another tab teaches the calf more" {
+  set_time_limit(120s)
+  (first, second) = (open_sea(3), open_sea(3))
+  keep(first, 6)
+  first.click(css(".rule"))
+  expect first.count(css(".moves")) == 1
+  send(second)
+  expect first.count(css(".moves")) == 0
 }
