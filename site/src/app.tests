@@ -34,7 +34,9 @@ test "the wave catches what its button promised" {
 test "a risky roll says so, and loses the floe if it misses" {
   tab = open_sea(3)
   expect text_of(tab, ".rolls li") == "safe | risky | risky"
+  expect text_of(tab, ".rolls .next") == "safe"
   keep(tab, 5)
+  expect text_of(tab, ".rolls .next") == "risky"
   expect text_of(tab, "#news")
     == "Keeping three 5s: a 42% chance of another. A miss loses the whole floe."
   push(tab, "Risk the other 3")

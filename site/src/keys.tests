@@ -33,6 +33,15 @@ test "the keys can't choose for the calf" {
   expect dice(tab) == "2 4 2 2 4 6"
 }
 
+test "P starts the calf, and pauses it" {
+  tab = open_game(taught_carefully(3))
+  tab.press("p")
+  wait(3s)
+  tab.press("p")
+  wait(5s)
+  expect dice(tab) == "2 4 2 2 4 6"
+}
+
 test "the keys don't play while the help is open" {
   tab = open_sea(3)
   tab.click("How to play")

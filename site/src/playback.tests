@@ -1,7 +1,9 @@
+import json
 import test_tabs { css, wait }
 import ./driving { dice, open_game, push, text_of }
 import ./rules/game { replay }
 import ./rules/samples { taught_carefully }
+import ./saving { Saved }
 
 with test_tabs
 
@@ -46,4 +48,25 @@ test "the calf plays by itself until it's paused" {
   tab.click("Let the calf hunt")
   wait(2s)
   expect text_of(tab, "#caption") == "The calf's hunt 2 of 10"
+}
+
+test "a calf waits for its cue, even if the one before it was left playing" {
+  game = taught_carefully(3)
+  tab = open_game(game)
+  tab.click("Let the calf hunt")
+
+  // Another tab starts this sea again, and teaches a new calf.
+  tab.store(:local, "game", json.encode(Saved { sea: 3 }))
+  tab.store(:local, "game", json.encode(Saved { sea: 3, steps: game.steps }))
+  wait(5s)
+  expect dice(tab) == "2 6 2 2 1 4" and tab.is_visible("Let the calf hunt")
+}
+
+// In sea 9793, the calf's first hunt opens with six alike.
+test "a wave that goes by itself is no decision, so it lights no branch" {
+  tab = open_game(taught_carefully(9793))
+  expect text_of(tab, "#speech") == "Six alike! There was nothing to decide."
+  expect tab.count(css(".node.lit")) == 0
+  tab.click("Step")
+  expect text_of(tab, "#caption") == "The calf's hunt 2 of 10" and tab.count(css(".node.lit")) > 0
 }

@@ -13,7 +13,8 @@ test "a calf that learned its lessons exactly does as well as its teacher on the
 // A separate simulation, with other dice, gave 19.4, 47.1 and 56.2.
 test "better lessons earn a better rank" {
   expect [Tree.rule(:send), careful, shrewd].map(tree => skill(tree)) == [20, 47, 55]
-  expect [0, 29, 30, 55, 56].map(average => Int(rank_for(average))) == [0, 0, 1, 3, 4]
+  expect [0, 29, 30, 43, 44, 50, 51, 55, 56].map(average => Int(rank_for(average)))
+    == [0, 0, 1, 1, 2, 2, 3, 3, 4]
 }
 
 test "the top rank can be taught in ten hunts" {

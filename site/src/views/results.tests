@@ -45,6 +45,13 @@ test "the best score is kept, and a lower one doesn't replace it" {
   expect text_of(tab, ".results h2 small") == "Your best is 120."
 }
 
+test "a higher score replaces the best" {
+  tab = open_game(taught_carefully(3))
+  tab.store(:local, "best", "90")
+  tab.click("Skip to end")
+  expect tab.stored(:local, "best") == "91"
+}
+
 test "a challenge has the score and a link to the same sea" {
   tab = open_game(taught_carefully(3))
   tab.click("Skip to end")
