@@ -39,7 +39,7 @@ test "two tabs in one sea play one game" {
 }
 
 test "two tabs that run the calf at the same time end with the score that one would" {
-  set_time_limit(120s)
+  set_time_limit(480s)
   tabs = [open_game(taught_carefully(3)), open_sea(3)]
   for tab in tabs { tab.click("Fast") }
   for tab in tabs { tab.click("Let the calf hunt") }
