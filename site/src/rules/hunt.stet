@@ -107,7 +107,9 @@ pub fn Hunt.play(edit self, choice: Choice) -> Bool {
     @outcome is some(:sent(_)) and @caught() == (old @now).fish_in_reach()
   }
 
-  // Any number that was rolled can be kept, and a kept die is never lost.
+  // The wave can always be sent, any number that was rolled can be kept, and a kept die is never
+  // lost.
+  claim if old @outcome is none and choice == :send { result }
   claim if old @outcome is none and choice is :keep(face) and (old @now).dice.has(face) {
     result and every i in 0..dice_count { (old @now).dice[i] != face or @now.dice[i] == face }
   }
