@@ -28,24 +28,28 @@ At the end it's ranked by its average on 1,000 practice floes, which are the sam
 
 ## The rules that it keeps
 
-These are proved, for calls that return:
+These are proved of the code in rules/ and calf/, for calls that return. No proof covers what the page draws, or which step a button takes.
 
-- **The calf's rules come only from choices that you made.** Each choice becomes one lesson, and nothing else does. Every rule repeats at least one of your choices on its own branch, and none of the other habits would repeat more of them.
-- **The same lessons always give the same tree.** A game's tree is a function of its lessons alone.
-- **The tree is small.** It has at most four questions.
-- **Each decision comes with the branch that it followed.** That branch is in the tree, has the answers that its questions give for those dice, and ends at the rule that made the choice. The calf's move is always that choice. Drawing the branch is only tested.
-- **Nobody keeps a die that wasn't rolled,** whatever the tree. A reroll leaves the kept dice as they were.
-- **The calf hunts alone.** Each half has ten hunts. You can make any legal choice in the first, and none in the second, when the lessons no longer change.
-- **A wave collapses just when a risky roll adds no die to it.** When you send, no other set on the table would have caught more, and no hunt catches more fish than its floe has.
+- **The calf's rules come only from choices that you made.** The lessons are just the choices that were played in your hunts, in order. Every rule repeats at least one of them on its own branch, and none of the other habits would repeat more.
+- **The same lessons always give the same tree.** A game's tree is a function of its lessons alone. Which tree wins a tie is only tested.
+- **The tree is small, and the best of its size.** It has at most four questions, and at most three on a branch. No tree within those limits repeats more of your choices, or as many with fewer questions.
+- **Each decision comes with the branch that it followed.** That branch is in the tree, has the answers that its questions give for those dice, and ends at the rule that made the choice. Every move in the calf's hunts is that choice, and the tree gives it again when you look back. How a question is answered, and showing the branch, are only tested.
+- **A habit keeps the set that suits it best:** the biggest, the tallest or the nearest to its number. A tie goes to the higher number.
+- **Nobody keeps a die that wasn't rolled,** whatever the tree. Each die shows what it landed on in one of that hunt's throws so far. A reroll leaves the kept dice as they were, and the others land as the next throw says. Drawing a sea's throws is only tested.
+- **The calf hunts alone.** Each half has ten hunts, which are the sea's own whatever you chose before. You can make any legal choice in the first half, and none in the second, when the lessons no longer change.
+- **A wave collapses just when a risky roll adds no die to it.** Otherwise it goes just when you send it, after the third reroll, or with six alike. It gets the fish on the ledges that it reaches, or all of them if it tips the ice, and no other set on the table would have caught more.
+- **The score counts each hunt once.** A hunt can't be skipped, and one that's over stays as it ended.
 
 These are only tested:
 
-- That each question and habit means what its words say, and which ledges a wave washes.
-- That the tree fits as many lessons as any tree of its size could, with the fewest questions, which is compared with a slow, plain search. Also that the order of the lessons doesn't matter.
-- That every sea gives the calf at least one lesson, that the dice are fair, and the odds, the score and the final report.
-- The page itself: its controls and keys, its text and figures, the tree's diagram, saving, two tabs in one game, and on the canvas, the wave's height and which fish are gold or gone.
+- That each question and rule means what its words say. A model that goes by the words is tried on every set of six dice, and for the questions, on twenty floes.
+- That a tie goes to the fixed order, which is compared with a list of every small tree, and that the order of the lessons doesn't matter.
+- That a saved game comes back the same. One saved game's tree and score are pinned, and so are the total scores of a hundred others. If those change, so do people's saved games.
+- That every sea gives the calf at least one lesson, that first rolls and rerolls are fair, and the odds and the final report.
+- That a branch is shown in full. Each branch of a tree with four questions is read back from the speech, the diagram's boxes and limbs, and the look back, along with the choices that taught its rule.
+- The rest of the page: its controls and keys, its text and figures, saving, two tabs in one game, and on the canvas, the wave's height and which fish are gold or gone.
 
-The rest of the canvas was checked by eye. The tests run the sound code, but nobody has listened to it.
+The rest of the canvas and the styles, such as the color of a lit branch, were checked only by eye. The tests run the sound code, but nobody has listened to it.
 
 ## The code
 
@@ -54,7 +58,7 @@ Everything is in site/src.
 | | |
 |-|-|
 | rules/ | Dice, floes, hunts and the game, with no vars or views |
-| calf/ | Questions, habits, the tree and how it's learned, also with no vars or views |
+| calf/ | Questions, habits, the tree and how it's learned, also with no vars or views. Its lemmas are in calf/proofs/ |
 | session, playback, saving, keys, sound | The page's state, and what changes it |
 | scene/ | The canvas |
 | views/ | The markup and its styles |

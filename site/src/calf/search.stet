@@ -1,5 +1,5 @@
-// Finds the questions that sort the lessons best, by trying every small tree. It only proposes an
-// outline. The rules at its ends are filled in by learning.stet, where they're proved.
+// Finds the questions that sort the lessons best, by trying every small tree. It only finds an
+// outline. The rules at its ends are filled in by learning.stet.
 import ../rules/hunt { Move }
 import ./habit { habits }
 import ./outline { Outline, most_by_one_habit }
