@@ -22,6 +22,33 @@ test "looking at a link to another sea doesn't lose the saved game" {
   expect dice(tab) == "6 1 6 1 6 5"
 }
 
+test "a new game in a linked sea doesn't lose the saved game" {
+  tab = open_sea(3)
+  keep(tab, 6)
+  tab.visit("/?sea=1")
+  tab.click("New game")
+  tab.visit("/")
+  expect dice(tab) == "6 1 6 1 6 5"
+}
+
+test "a move in a linked sea doesn't lose the saved game without asking" {
+  tab = open_sea(3)
+  keep(tab, 6)
+  tab.visit("/?sea=1")
+  send(tab)
+  tab.visit("/")
+  expect dice(tab) == "6 1 6 1 6 5"
+}
+
+test "a calf that's left playing doesn't save over another tab's game" {
+  tab = open_game(taught_carefully(1))
+  tab.click("Let the calf hunt")
+  tab.store(:local, "game", json.encode(Saved { sea: 3, steps: [:choose(:keep(6))] }))
+  wait(3s)
+  tab.reload()
+  expect dice(tab) == "6 1 6 1 6 5"
+}
+
 test "a saved choice that couldn't have been made is no lesson" {
   tab = open_blank_tab()
   tab.store(:local, "game", each(`{"sea":3,"steps":[{"choose":{"keep":1}},"swim_on"]}`, "krill"))
