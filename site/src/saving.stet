@@ -1,11 +1,47 @@
 // Only a game's sea and steps are saved. The dice, the score and the tree are worked out again from
 // those, so a saved game can't give the calf a rule that it wasn't taught.
 import json { Json }
-import ./rules/game { Game, Step, replay }
+import ./rules/game { Game, Step, hunts_per_half, replay }
 import ./rules/sea { Sea }
 
 pub data Saved { sea: Sea? = none, steps: List<Step> = [] }
 pub Saved is Json
+
+pub fn Saved.of(game: Game) -> Saved {
+  claim result.sea == game.sea and result.steps == game.steps
+  claim result.is_under_way() == (game.phase != :finished and not game.lessons.is_empty())
+
+  Saved { sea: game.sea, steps: game.steps }
+}
+
+// The calf has had a lesson, and the game isn't over. Counting is much quicker than a replay.
+pub fn Saved.is_under_way(self) -> Bool {
+  @sea is not none
+    and @steps.count(step => step is :choose(_)) > 0
+    and @steps.count(step => step == :swim_on) < 2 * hunts_per_half
+}
+
+// `later` is this same game, with no step missing or changed.
+spec fn Saved.lives_on_in(self, later: Saved?) -> Bool {
+  later is some(game)
+    and game.sea == @sea
+    and game.steps.size >= @steps.size
+    and every i, step in @steps { game.steps[i] == step }
+}
+
+// `given_up` is a game that the player has agreed to lose.
+pub fn Saved.record(edit self, game: Game, given_up: Saved?) {
+  spec is_wanted = (old self).is_under_way() and not (old self).lives_on_in(given_up)
+
+  // A game that's under way never loses a step, unless the player has given it up.
+  claim if is_wanted { (old self).lives_on_in(self) }
+
+  // Nothing else stops a game from being saved in full.
+  claim succeeds == (not is_wanted or (old self).lives_on_in(Saved.of(game)))
+  claim self == if succeeds { Saved.of(game) } else { old self }
+
+  self = Saved.of(game)
+}
 
 // The game to open with. A link to a sea comes before a game that was saved in another.
 pub fn opening_game(saved: Saved, linked: Sea?) -> Game? {

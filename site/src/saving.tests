@@ -1,6 +1,6 @@
 import test_tabs { css, open_blank_tab, wait }
 import ./driving { dice, keep, open_game, open_sea, push, send, text_of }
-import ./rules/samples { taught_carefully }
+import ./rules/samples { played_out, taught_carefully }
 
 with test_tabs
 
@@ -47,6 +47,25 @@ test "a calf that's left playing doesn't save over another tab's game" {
   wait(3s)
   tab.reload()
   expect dice(tab) == "6 1 6 1 6 5"
+}
+
+test "no control saves over a game from another tab unasked, whether or not this tab has heard of it" {
+  set_time_limit(240s)
+  taught = taught_carefully(1)
+  tab = open_game(each(Game(1), taught, played_out(taught)))
+  other = json.encode(Saved { sea: 3, steps: [:choose(:keep(6))] })
+  tab.store(:local, "game", other, is_heard: each(true, false))
+  for control in ["6", "r", "s", "n", "p", "Skip to end", "New game", "s"] {
+    if control.size == 1 {
+      tab.press(control)
+    } else if tab.is_visible(control) {
+      tab.click(control)
+    }
+
+    wait(450ms)
+    tab.press("escape")
+    expect tab.stored(:local, "game") == other
+  }
 }
 
 test "a saved choice that couldn't have been made is no lesson" {

@@ -92,7 +92,10 @@ fn take_step(step: Step) {
   }
 }
 
-fn save() { @saved.set(Saved { sea: @game.sea, steps: @game.steps }) }
+fn save() {
+  played = @game
+  @saved.change(it => it.record(played, none))
+}
 
 fn follow_other_tab() {
   if @saved.value.sea == @game.sea { open(replay(@game.sea, @saved.value.steps)) }

@@ -34,6 +34,9 @@ pub type Game {
   // The lessons are just the choices that were played in the player's hunts, in order.
   claim @lessons
     == @own_hunts.flat_map(hunt => hunt.moves) + if @phase == :teaching { @hunt.moves } else { [] }
+  // The steps alone tell how far the game has got.
+  claim @steps.count(step => step is :choose(_)) == @lessons.size
+  claim @steps.count(step => step == :swim_on) == @own_hunts.size + @calf_hunts.size
   // The tree made every choice in the calf's hunts, so a look back can ask it for their branches.
   claim every hunt in @calf_hunts { is_played_by(hunt, @tree) }
   claim @phase == :teaching or is_played_by(@hunt, @tree)
@@ -123,19 +126,17 @@ pub fn Game.apply(edit self, step: Step) -> Bool {
   // The sea and the steps are all that's saved, so no step may be left out.
   claim @sea == old @sea and if result { @steps == old @steps + [step] }
 
-  is_allowed = match step {
+  match step {
     :choose(choice) => @teach(choice)
     :let_calf_choose => @let_calf_choose()
     :swim_on => @swim_on()
   }
-
-  if is_allowed { @steps.push(step) }
-  is_allowed
 }
 
 fn Game.teach(edit self, choice: Choice) -> Bool {
   situation = @hunt.now
   if @phase != :teaching or not @hunt.play(choice) { return false }
+  @steps.push(:choose(choice))
   @lessons.push(Move { situation, choice })
   @tree = learn(@lessons)
   true
@@ -143,11 +144,14 @@ fn Game.teach(edit self, choice: Choice) -> Bool {
 
 fn Game.let_calf_choose(edit self) -> Bool {
   tree = @tree else return false
-  @phase == :watching and @hunt.play(tree.decide(@hunt.now).choice)
+  if @phase != :watching or not @hunt.play(tree.decide(@hunt.now).choice) { return false }
+  @steps.push(:let_calf_choose)
+  true
 }
 
 fn Game.swim_on(edit self) -> Bool {
   if @phase == :finished or not @hunt.is_over() { return false }
+  @steps.push(:swim_on)
   if @phase == :teaching { @own_hunts.push(@hunt) } else { @calf_hunts.push(@hunt) }
   if @calf_hunts.size == hunts_per_half {
     @phase = :finished
