@@ -18,7 +18,7 @@ It's written in Stet, whose web pages are experimental. It has been tried only i
 
 The keys are 1 to 6 to pick, R to roll, S to send, N for next and P to start or pause the calf.
 
-The browser keeps your best score and the game that you last moved in. A link such as `/?sea=3` gives a friend the same floes and dice. Your first move in a linked sea replaces the saved game.
+The browser keeps your best score and one game. A link such as `/?sea=3` gives a friend the same floes and dice. If your saved game has a lesson in it and isn't over, any other game offers the way back to it, and asks before a move of yours replaces it. Until then, that other game isn't saved.
 
 ## How the calf learns
 
@@ -28,7 +28,7 @@ At the end it's ranked by its average on 1,000 practice floes, which are the sam
 
 ## The rules that it keeps
 
-These are proved of the code in rules/ and calf/, for calls that return. No proof covers what the page draws, or which step a button takes.
+These are proved of the code in rules/, calf/ and saving.stet, for calls that return. No proof covers what the page draws, or which step a button takes.
 
 - **The calf's rules come only from choices that you made.** The lessons are just the choices that were played in your hunts, in order. Every rule repeats at least one of them on its own branch, and none of the other habits would repeat more.
 - **The same lessons always give the same tree.** A game's tree is a function of its lessons alone. Which tree wins a tie is only tested.
@@ -39,6 +39,7 @@ These are proved of the code in rules/ and calf/, for calls that return. No proo
 - **The calf hunts alone.** Each half has ten hunts, which are the sea's own whatever you chose before. You can make any legal choice in the first half, and none in the second, when the lessons no longer change.
 - **A wave collapses just when a risky roll adds no die to it.** Otherwise it goes just when you send it, after the third reroll, or with six alike. It gets the fish on the ledges that it reaches, or all of them if it tips the ice, and no other set on the table would have caught more.
 - **The score counts each hunt once.** A hunt can't be skipped, and one that's over stays as it ended.
+- **Saving never loses a step of a game that's under way,** unless that game is given up, and the page gives one up only after a yes in a dialog. Nothing else makes it refuse a save. That every save goes through this rule, and that the dialog is about the right game, are only tested.
 
 These are only tested:
 

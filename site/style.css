@@ -48,6 +48,7 @@ canvas { display: block; width: 100%; height: auto }
 .game > header { grid-column: 1 / -1; display: flex; flex-wrap: wrap; gap: 4px 8px; align-items: center }
 h1 { margin: 0 auto 0 0; font-size: 1.7rem; letter-spacing: 0 }
 .sea { margin-right: 8px; color: var(--faint) }
+#other-game { flex-basis: 100%; display: flex; flex-wrap: wrap; gap: 4px 12px; align-items: center; margin: 4px 0 0; color: var(--peach) }
 
 .panel { position: relative; background: var(--panel); border-radius: 16px; overflow: hidden }
 

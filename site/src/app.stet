@@ -12,6 +12,9 @@ import ./views/scorecard { Scorecard }
 import ./views/tray { Tray }
 import ./views/words
 
+// No control gives up a saved game without asking.
+claim before session.save(given_up) { given_up is none or dialog.confirm returned true }
+
 view Page() {
   <main class="game dark" on.keydown={keys.hear(event)}>
     <Header/>

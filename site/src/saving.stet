@@ -29,6 +29,8 @@ spec fn Saved.lives_on_in(self, later: Saved?) -> Bool {
     and every i, step in @steps { game.steps[i] == step }
 }
 
+pub data InTheWay {}
+
 // `given_up` is a game that the player has agreed to lose.
 pub fn Saved.record(edit self, game: Game, given_up: Saved?) {
   spec is_wanted = (old self).is_under_way() and not (old self).lives_on_in(given_up)
@@ -40,7 +42,17 @@ pub fn Saved.record(edit self, game: Game, given_up: Saved?) {
   claim succeeds == (not is_wanted or (old self).lives_on_in(Saved.of(game)))
   claim self == if succeeds { Saved.of(game) } else { old self }
 
+  is_given_up = given_up is some(left) and @is_start_of(left)
+  if @is_in_the_way_of(game) and not is_given_up { fail InTheWay {} }
   self = Saved.of(game)
+}
+
+pub fn Saved.is_in_the_way_of(self, game: Game) -> Bool {
+  @is_under_way() and not @is_start_of(Saved.of(game))
+}
+
+fn Saved.is_start_of(self, later: Saved) -> Bool {
+  @sea == later.sea and @steps.size <= later.steps.size and later.steps[..@steps.size] == @steps
 }
 
 // The game to open with. A link to a sea comes before a game that was saved in another.

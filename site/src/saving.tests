@@ -1,4 +1,4 @@
-import test_tabs { css, open_blank_tab, wait }
+import test_tabs { BrowserTab, css, open_blank_tab, wait }
 import ./driving { dice, keep, open_game, open_sea, push, send, text_of }
 import ./rules/samples { played_out, taught_carefully }
 
@@ -66,6 +66,62 @@ test "no control saves over a game from another tab unasked, whether or not this
     tab.press("escape")
     expect tab.stored(:local, "game") == other
   }
+}
+
+fn open_link_over_saved_game() -> BrowserTab {
+  tab = open_game(replay(3, [:choose(:keep(6))]))
+  expect tab.count(css("#other-game")) == 0
+  tab.visit("/?sea=1")
+  tab
+}
+
+test "a player who keeps the saved game makes no move, and can go back to it" {
+  tab = open_link_over_saved_game()
+  expect tab.has_text(css("#other-game"), "one under way in sea 3.")
+  send(tab)
+  tab.click("Keep it")
+  expect text_of(tab, "#score") == "0 fish in all" and tab.count(css(".node")) == 0
+  tab.click("Go back to it")
+  expect dice(tab) == "6 1 6 1 6 5" and tab.count(css("#other-game")) == 0
+  tab.reload()
+  expect dice(tab) == "6 1 6 1 6 5"
+}
+
+test "a player who replaces the saved game makes that move, and is asked only once" {
+  tab = open_link_over_saved_game()
+  is_full = each(false, true)
+  tab.set_storage_full(is_full)
+  send(tab)
+  push(tab, "Replace it")
+  expect text_of(tab, "#score") == "8 fish in all" and tab.count(css("#other-game")) == 0
+  push(tab, "Next floe")
+  expect text_of(tab, "#caption") == "Your hunt 2 of 10"
+  tab.visit("/")
+  expect text_of(tab, ".sea") == if is_full { "Sea 3" } else { "Sea 1" }
+}
+
+test "a move isn't made on dice that changed while the player was being asked" {
+  tab = open_link_over_saved_game()
+  send(tab)
+  tab.store(:local, "game", json.encode(Saved { sea: 1, steps: [:choose(:send), :swim_on] }))
+  push(tab, "Replace it")
+  expect text_of(tab, "#caption") == "Your hunt 2 of 10" and tab.count(css(".tree .dot")) == 1
+}
+
+test "a tab that missed some moves in its own sea catches up, and doesn't undo them" {
+  tab = open_sea(3)
+  ahead = json.encode(Saved { sea: 3, steps: [:choose(:keep(6)), :choose(:send), :swim_on] })
+  tab.store(:local, "game", ahead, is_heard: false)
+  send(tab)
+  expect tab.stored(:local, "game") == ahead and text_of(tab, "#caption") == "Your hunt 2 of 10"
+  expect text_of(tab, "#speech") == "Here I'd keep two 6s."
+}
+
+test "a finished game makes room without a question" {
+  tab = open_game(played_out(taught_carefully(3)))
+  tab.visit("/?sea=1")
+  send(tab)
+  expect tab.stored(:local, "game") == `{"sea":1,"steps":[{"choose":"send"}]}`
 }
 
 test "a saved choice that couldn't have been made is no lesson" {

@@ -7,13 +7,17 @@ import ./calf/tree { Decision }
 import ./rules/dice { Face, Wave, wave_of }
 import ./rules/game { Game, Step, replay }
 import ./rules/sea { Sea, sea_count }
-import ./saving { Saved, opening_game }
+import ./saving { InTheWay, Saved, opening_game }
 import ./scene/stage { Stage }
 import ./sound
 
 live saved = storage.slot("game", Saved {}, on.outside_change: follow_other_tab())
 
 pub var game = opening_game(@saved.value, linked_sea()) else Game(random_sea())
+
+// The browser has room for one game. This is the one that it holds, if saving this tab's would lose
+// it.
+pub live other_game: Saved? = if @saved.value.is_in_the_way_of(@game) { @saved.value } else { none }
 
 // The number that the player has picked out to keep. It's no lesson until they roll.
 pub var picked: Face? = none
@@ -71,10 +75,27 @@ pub fn roll() {
 pub action press(step: Step) {
   skip if running
 
+  if not await make_room() { return }
   take_step(step)
   sound.announce(@game.hunt)
   if @reaction is some(reaction) { sound.chirp(reaction) }
   await sleep(400ms)
+}
+
+// Returns false if the player keeps the other game, or another tab changes this one meanwhile.
+fn make_room() -> Bool {
+  other = copy @other_game else return true
+  before = Saved.of(@game)
+  is_sure = await dialog.confirm(
+    "Replace your saved game?",
+    detail: "This browser keeps one game, so playing here loses the one that you haven't finished.",
+    accept: "Replace it",
+    decline: "Keep it",
+    is_destructive: true,
+  )
+  if not is_sure or Saved.of(@game) != before { return false }
+  save(given_up: other)
+  true
 }
 
 pub fn advance_calf() {
@@ -85,16 +106,18 @@ pub fn advance_calf() {
 fn take_step(step: Step) {
   before = copy @game.tree
   if not @game.apply(step) { return }
-  save()
   if step == :swim_on { (@picked, @reaction) = (none, none) }
   if step is :choose(_) and @game.tree is some(after) and @game.lessons.last() is some(lesson) {
     @reaction = react(before, after, lesson)
   }
+
+  save()
 }
 
-fn save() {
+// If another game is in the way, this one stays unsaved, and the page says so.
+fn save(given_up: Saved? = none) {
   played = @game
-  @saved.change(it => it.record(played, none))
+  @saved.change(it => it.record(played, given_up)) catch InTheWay(_) { @saved.read_again() }
 }
 
 fn follow_other_tab() {
@@ -103,10 +126,20 @@ fn follow_other_tab() {
 
 fn open(take game: Game) { (@game, @picked, @reaction) = (game, none, none) }
 
+pub fn go_back_to_saved_game() { leave_for(opening_game(@saved.value, none) else return) }
+
+fn leave_for(take game: Game) {
+  open(game)
+
+  // Otherwise a reload would go back to the sea that the address names.
+  router.replace("/")
+}
+
 pub action start_over() {
   skip if running
 
-  if @game.phase != :finished and not @game.lessons.is_empty() {
+  left = Saved.of(@game)
+  if left.is_under_way() {
     is_sure = await dialog.confirm(
       "Leave this game?",
       detail: "You'll start again in a new sea, with a calf that knows nothing.",
@@ -116,9 +149,6 @@ pub action start_over() {
     if not is_sure { return }
   }
 
-  open(Game(random_sea()))
-  save()
-
-  // Otherwise a reload would go back to the sea that the address names.
-  router.replace("/")
+  leave_for(Game(random_sea()))
+  save(given_up: if left.is_under_way() { left } else { none })
 }

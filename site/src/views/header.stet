@@ -17,6 +17,11 @@ pub view Header() {
     session.start_over()
   }
 
+  fn go_back() {
+    playback.pause()
+    session.go_back_to_saved_game()
+  }
+
   <header>
     <h1>"Teach the Calf to Roll"</h1>
     <span class="sea wide-only">"Sea {session.game.sea}"</span>
@@ -33,6 +38,12 @@ pub view Header() {
     <button class="ghost" aria-label="New game" on.click={start_over()}>
       <Icon name={icons.rotate_ccw}/> <span class="wide-only">"New game"</span>
     </button>
+    if session.other_game?.sea is some(sea) {
+      <p id="other-game">
+        "This game isn't saved, because you have one under way in sea {sea}."
+        <button on.click={go_back()}>"Go back to it"</button>
+      </p>
+    }
   </header>
   if @shows_help { <Help on.close={@shows_help = false}/> }
 }
