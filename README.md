@@ -34,6 +34,7 @@ These are proved of the code in rules/, calf/ and saving.stet, for calls that re
 - **The same lessons always give the same tree.** A game's tree is a function of its lessons alone. Which tree wins a tie is only tested.
 - **The tree is small, and the best of its size.** It has at most four questions, and at most three on a branch. No tree within those limits repeats more of your choices, or as many with fewer questions.
 - **Each decision comes with the branch that it followed.** That branch is in the tree, has the answers that its questions give for those dice, and ends at the rule that made the choice. Every move in the calf's hunts is that choice, and the tree gives it again when you look back. How a question is answered, and showing the branch, are only tested.
+- **The calf always reaches a decision,** provided that the stack has room for a branch.
 - **A habit keeps the set that suits it best:** the biggest, the tallest or the nearest to its number. A tie goes to the higher number.
 - **Nobody keeps a die that wasn't rolled,** whatever the tree. Each die shows what it landed on in one of that hunt's throws so far. A reroll leaves the kept dice as they were, and the others land as the next throw says. Drawing a sea's throws is only tested.
 - **The calf hunts alone.** Each half has ten hunts, which are the sea's own whatever you chose before. You can make any legal choice in the first half, and none in the second, when the lessons no longer change.

@@ -58,6 +58,10 @@ pub spec fn Tree.fitted(self, lessons: [Move]) -> Int {
 pub data Decision { branch: Branch, habit: Habit, choice: Choice }
 
 pub fn Tree.decide(self, now: Situation) -> Decision {
+  // The calf always makes up its mind. The stack can't run out on a learned tree, which is shallow.
+  claim terminates
+  claim never panics except ["deep recursion"]
+
   // The branch that's shown is a real one, is answered truly, and ends at the habit that chose.
   claim leads_to(self, result.branch, result.habit)
   claim every step in result.branch { step.is_yes == step.question.answer(now) }
