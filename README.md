@@ -9,6 +9,10 @@ It's written in Stet, whose web pages are experimental. It has been tried only i
     stet prove
     stet release        # writes the site to site/dist, to be served at the top of a site
 
+## An open question for the owner
+
+**May a rule name a number that you never kept?** Today it may. Sea 26 opens with 3 2 6 6 6 2, and if you keep the 3, the calf learns "Keep 4s, or the nearest". That repeats your choice, but given a 3 and a 4 it keeps the 4. The stricter reading of "only from choices you actually made" would allow "Keep 4s" only on a branch where you kept a 4. That would change the calf and the score of some saved games, so it's left as it is.
+
 ## How to play
 
 - **Matching dice add up to a wave.** Three 5s make a wave of 15, which reaches the fish on every ledge up to 15. Four alike tip thin ice and five tip thick ice, which gets every fish.
@@ -30,7 +34,7 @@ At the end it's ranked by its average on 1,000 practice floes, which are the sam
 
 These are proved of the code in rules/, calf/ and saving.stet, for calls that return. No proof covers what the page draws, or which step a button takes.
 
-- **The calf's rules come only from choices that you made.** The lessons are just the choices that were played in your hunts, in order. Every rule repeats at least one of them on its own branch, and none of the other habits would repeat more.
+- **The calf's rules come only from choices that you made.** The lessons are just the choices that were played in your hunts, in order. Every rule repeats at least one of them on its own branch, and none of the other habits would repeat more. That doesn't mean that you ever kept the number that a rule names.
 - **The same lessons always give the same tree.** A game's tree is a function of its lessons alone. Which tree wins a tie is only tested.
 - **The tree is small, and the best of its size.** It has at most four questions, and at most three on a branch. No tree within those limits repeats more of your choices, or as many with fewer questions.
 - **Each decision comes with the branch that it followed.** That branch is in the tree, has the answers that its questions give for those dice, and ends at the rule that made the choice. Every move in the calf's hunts is that choice, and the tree gives it again when you look back. How a question is answered, and showing the branch, are only tested.
