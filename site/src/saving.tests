@@ -108,6 +108,27 @@ test "a move isn't made on dice that changed while the player was being asked" {
   expect text_of(tab, "#caption") == "Your hunt 2 of 10" and tab.count(css(".tree .dot")) == 1
 }
 
+test "a yes gives up only the game that was asked about" {
+  tab = open_link_over_saved_game()
+  third = json.encode(Saved { sea: 6, steps: [:choose(:send)] })
+  send(tab)
+  tab.store(:local, "game", third)
+  push(tab, "Replace it")
+  expect tab.stored(:local, "game") == third
+  tab.click("New game")
+  push(tab, "Start over")
+  expect tab.stored(:local, "game") == third
+}
+
+test "the saved game's calf waits for its cue, even if the one that's left was playing" {
+  tab = open_game(taught_carefully(1))
+  tab.store(:local, "game", json.encode(Saved.of(taught_carefully(3))))
+  tab.click("Let the calf hunt")
+  tab.click("Go back to it")
+  wait(3s)
+  expect dice(tab) == "2 6 2 2 1 4"
+}
+
 test "a tab that missed some moves in its own sea catches up, and doesn't undo them" {
   tab = open_sea(3)
   ahead = json.encode(Saved { sea: 3, steps: [:choose(:keep(6)), :choose(:send), :swim_on] })

@@ -15,8 +15,7 @@ live saved = storage.slot("game", Saved {}, on.outside_change: follow_other_tab(
 
 pub var game = opening_game(@saved.value, linked_sea()) else Game(random_sea())
 
-// The browser has room for one game. This is the one that it holds, if saving this tab's would lose
-// it.
+// The browser keeps one game. This is that game, if saving this tab's would lose it.
 pub live other_game: Saved? = if @saved.value.is_in_the_way_of(@game) { @saved.value } else { none }
 
 // The number that the player has picked out to keep. It's no lesson until they roll.
