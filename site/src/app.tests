@@ -49,6 +49,7 @@ test "the last roll sends the wave, and enough alike tip the floe" {
   expect text_of(tab, "#news") == "That was the last roll. A wave of 18 washes off 6 of 11 fish."
   other = open_sea(1)
   send(other)
+  push(other, "Replace it")
   expect text_of(other, "#news") == "The floe tips over! All 8 fish slide off."
 }
 
