@@ -24,6 +24,8 @@ The keys are 1 to 6 to pick, R to roll, S to send, N for next and P to start or 
 
 The browser keeps your best score and one game. A link such as `/?sea=3` gives a friend the same floes and dice. If your saved game has a lesson in it and isn't over, any other game offers the way back to it, and asks before a move of yours replaces it. Until then, that other game isn't saved.
 
+A saved game's tree is learned again when it opens, so one from an earlier version may get another tree and score. It keeps your own hunts and lessons, and opens in the same hunt, with the calf's earlier hunts as today's tree plays them. A finished game stays finished.
+
 ## How the calf learns
 
 Each time you roll or send, what you saw and what you chose make a lesson. How it turned out doesn't count, and nor does a wave that went by itself. The calf has ten questions that it can ask, such as "Is the next roll safe?", and nine habits, such as "Keep the biggest set". It searches the trees of up to four questions, with up to three on a branch, for the one that repeats most of your choices. A tie goes to the smaller tree, and then to a fixed order: the top question that comes first on the page of help, then the smaller yes side, and so on down each side. A rule takes the first habit that fits best, in the order of calf/habit.stet. With no lessons, it has no tree.
@@ -44,13 +46,13 @@ These are proved of the code in rules/, calf/ and saving.stet, for calls that re
 - **The calf hunts alone.** Each half has ten hunts, which are the sea's own whatever you chose before. You can make any legal choice in the first half, and none in the second, when the lessons no longer change.
 - **A wave collapses just when a risky roll adds no die to it.** Otherwise it goes just when you send it, after the third reroll, or with six alike. It gets the fish on the ledges that it reaches, or all of them if it tips the ice, and no other set on the table would have caught more.
 - **The score counts each hunt once.** A hunt can't be skipped, and one that's over stays as it ended.
-- **Saving never loses a step of a game that's under way,** unless that game is given up, and the page gives one up only after a yes in a dialog. Nothing else makes it refuse a save. That every save goes through this rule, and that the dialog is about the right game, are only tested.
+- **Saving never loses a choice of yours from a game that's under way,** unless that game is given up, and the page gives one up only after a yes in a dialog. Nor does it take that game back to an earlier hunt, or to an earlier step of a hunt that isn't over. Nothing else makes it refuse a save. That every save goes through this rule, and that the dialog is about the right game, are only tested.
 
 These are only tested:
 
 - That each question and rule means what its words say. A model that goes by the words is tried on every set of six dice, and for the questions, on twenty floes.
 - That a tie goes to the fixed order, which is compared with a list of every small tree, and that the order of the lessons doesn't matter.
-- That a saved game comes back the same. One saved game's tree and score are pinned, and so are the total scores of a hundred others. If those change, so do people's saved games.
+- That a saved game comes back the same, and that one saved with any other tree opens in the same hunt with all of your choices. One saved game's tree and score are pinned, and so are the total scores of a hundred others. If those change, so do people's saved games.
 - That every sea gives the calf at least one lesson, that first rolls and rerolls are fair, and the odds and the final report.
 - That a branch is shown in full. Each branch of a tree with four questions is read back from the speech, the diagram's boxes and limbs, and the look back, along with the choices that taught its rule.
 - The rest of the page: its controls and keys, its text and figures, saving, two tabs in one game, and on the canvas, the wave's height and which fish are gold or gone.

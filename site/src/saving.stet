@@ -1,5 +1,7 @@
 // Only a game's sea and steps are saved. The dice, the score and the tree are worked out again from
-// those, so a saved game can't give the calf a rule that it wasn't taught.
+// those, so a saved game can't give the calf a rule that it wasn't taught. If an earlier version
+// learned another tree from them, the calf's hunts may now take more steps than were saved, or
+// fewer.
 import json { Json }
 import ./rules/game { Game, Step, hunts_per_half, replay }
 import ./rules/sea { Sea }
@@ -21,12 +23,28 @@ pub fn Saved.is_under_way(self) -> Bool {
     and @steps.count(step => step == :swim_on) < 2 * hunts_per_half
 }
 
-// `later` is this same game, with no step missing or changed.
+// The steps that are the same whatever the tree: the player's choices, and the end of each hunt.
+fn Saved.course(self) -> List<Step> {
+  claim result == @steps.filter(step => step is :choose(_) | :swim_on)
+
+  @steps.filter(step => step != :let_calf_choose)
+}
+
+// How many steps the calf has taken in the hunt that's on the table.
+fn Saved.calf_steps(self) -> Int {
+  claim 0 <= result <= @steps.size
+  claim every i in @steps.size - result..@steps.size { @steps[i] == :let_calf_choose }
+  claim result == @steps.size or @steps[@steps.size - result - 1] != :let_calf_choose
+
+  @steps.size - 1 - (@steps.find_last_where(step => step != :let_calf_choose) else -1)
+}
+
+// `later` is this same game, with no choice or hunt missing or changed.
 spec fn Saved.lives_on_in(self, later: Saved?) -> Bool {
   later is some(game)
     and game.sea == @sea
-    and game.steps.size >= @steps.size
-    and every i, step in @steps { game.steps[i] == step }
+    and game.course().size >= @course().size
+    and every i, step in @course() { game.course()[i] == step }
 }
 
 pub data InTheWay {}
@@ -35,11 +53,16 @@ pub data InTheWay {}
 pub fn Saved.record(edit self, game: Game, given_up: Saved?) {
   spec is_wanted = (old self).is_under_way() and not (old self).lives_on_in(given_up)
 
-  // A game that's under way never loses a step, unless the player has given it up.
+  // The calf's place in a hunt that isn't over would go back.
+  spec would_rewind = not game.hunt.is_over()
+    and Saved.of(game).course() == (old self).course()
+    and Saved.of(game).calf_steps() < (old self).calf_steps()
+
+  // A game that's under way never loses a choice or a hunt, unless the player has given it up.
   claim if is_wanted { (old self).lives_on_in(self) }
 
-  // Nothing else stops a game from being saved in full.
-  claim succeeds == (not is_wanted or (old self).lives_on_in(Saved.of(game)))
+  // Nor is it rewound. Nothing else stops a game from being saved in full.
+  claim succeeds == (not is_wanted or ((old self).lives_on_in(Saved.of(game)) and not would_rewind))
   claim self == if succeeds { Saved.of(game) } else { old self }
 
   is_given_up = given_up is some(left) and @is_start_of(left)
@@ -48,11 +71,14 @@ pub fn Saved.record(edit self, game: Game, given_up: Saved?) {
 }
 
 pub fn Saved.is_in_the_way_of(self, game: Game) -> Bool {
-  @is_under_way() and not @is_start_of(Saved.of(game))
+  played = Saved.of(game)
+  is_calf_further_on =
+    @course() == played.course() and @calf_steps() > played.calf_steps() and not game.hunt.is_over()
+  @is_under_way() and (is_calf_further_on or not @is_start_of(played))
 }
 
 fn Saved.is_start_of(self, later: Saved) -> Bool {
-  @sea == later.sea and @steps.size <= later.steps.size and later.steps[..@steps.size] == @steps
+  @sea == later.sea and later.course().starts_with(@course())
 }
 
 // The game to open with. A link to a sea comes before a game that was saved in another.

@@ -1,6 +1,8 @@
 import test_tabs { BrowserTab, css, open_blank_tab, wait }
+import ./calf/tree { Tree }
 import ./driving { dice, keep, open_game, open_sea, push, send, text_of }
 import ./rules/samples { played_out, taught_carefully }
+import ./rules/sea { hunt_in }
 
 with test_tabs
 
@@ -238,4 +240,64 @@ test "a game that was saved by the first version has the same calf, and the same
   expect text_of(tab, ".subtotal") == "16 | 25"
   tab.reload()
   expect text_of(tab, ".results h2 b") == "41 fish"
+}
+
+// The game as it would have been saved, `taken` steps into the second half, by a version whose calf
+// learned some other tree from these lessons.
+fn saved_with(tree: Tree, taught: Game, taken: Int) -> Saved {
+  var steps = List<Step>()
+  for index in 10..20 {
+    var hunt = hunt_in(taught.sea, index)
+    while hunt.play(tree.decide(hunt.now).choice) { steps.push(:let_calf_choose) }
+    steps.push(:swim_on)
+  }
+
+  Saved { sea: taught.sea, steps: taught.steps + steps[..min(taken, steps.size)] }
+}
+
+// Ten hunts take at most 40 steps.
+type Taken = Int where 0 <= it <= 40
+
+test "a game that was saved with any other tree opens in the same hunt, and can be saved again" (
+  sea: Sea,
+  tree: Tree,
+  taken: Taken,
+) {
+  taught = taught_carefully(sea)
+  saved = saved_with(tree, taught, taken)
+  left_behind = saved.steps.count(step => step == :swim_on) - 10
+  var game = opening_game(saved, none) else panic("a game was saved")
+  expect game.hunts_by(:player) == taught.hunts_by(:player) and game.lessons == taught.lessons
+  expect game.hunt_number() == min(left_behind + 1, 10)
+  expect (game.phase == :finished) == (left_behind == 10)
+  expect game.hunts_by(:calf)[..left_behind] == played_out(taught).hunts_by(:calf)[..left_behind]
+  expect not saved.is_in_the_way_of(game)
+
+  var given_up = copy saved
+  expect given_up.record(Game(1), Saved.of(game)) succeeds
+
+  var played_on = copy saved
+  _ = game.apply(:let_calf_choose) or game.apply(:swim_on)
+  played_on.record(game, none)
+  expect opening_game(played_on, none) == game
+}
+
+test "a game that's behind the saved one can't replace it, even by one step of the calf's" {
+  steps = played_out(taught_carefully(3)).steps
+  var game = Game(3)
+  for taken, step in steps[..steps.size - 1] {
+    expect Saved { sea: 3, steps: steps[..taken + 1] }.is_in_the_way_of(game)
+    expect game.apply(step)
+  }
+}
+
+test "a game that was saved with another tree can be given up for a new one" {
+  tab = open_blank_tab()
+  tab.store(:local, "game", json.encode(saved_with(:rule(:send), taught_carefully(3), 5)))
+  tab.visit("/")
+  expect text_of(tab, "#caption") == "The calf's hunt 3 of 10"
+  tab.click("New game")
+  push(tab, "Start over")
+  tab.reload()
+  expect text_of(tab, "#caption") == "Your hunt 1 of 10"
 }

@@ -66,7 +66,12 @@ pub fn Game.new(sea: Sea) -> Game {
 // Steps that aren't allowed are skipped, so any list gives a game that could have been played.
 pub fn replay(sea: Sea, steps: [Step]) -> Game {
   var game = Game(sea)
-  for step in steps { _ = game.apply(step) }
+  for step in steps {
+    // The steps may have been saved with another tree, whose hunts were shorter.
+    while step == :swim_on and game.apply(:let_calf_choose) {}
+    _ = game.apply(step)
+  }
+
   game
 }
 
