@@ -59,6 +59,17 @@ pub fn taught_by_whim(sea: Sea) -> Game {
   game
 }
 
+// Keeps the 2s in sea 200's first roll, and otherwise always sends.
+pub fn taught_one_keep() -> Game {
+  var game = Game(200)
+  expect game.apply(:choose(:keep(2)))
+  while game.phase == :teaching {
+    expect game.apply(if game.hunt.is_over() { :swim_on } else { :choose(:send) })
+  }
+
+  game
+}
+
 pub fn played_out(take game: Game) -> Game {
   var rest = game
   while rest.phase == :watching {
