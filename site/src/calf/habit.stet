@@ -57,6 +57,15 @@ fn Habit.liking(self, wave: Wave) -> Int {
   }
 }
 
+// "Keep 2s, or the nearest", and the same for 3s, 4s or 5s, needs a lesson in which that very number
+// was kept. The other five habits name no number.
+pub spec fn Habit.is_allowed_by(self, lessons: [Move]) -> Bool {
+  match self {
+    :nearest(face) if 2 <= face <= 5 => lessons.any(lesson => lesson.choice == :keep(face))
+    else => true
+  }
+}
+
 // Whether this habit would have made the very choice that was made.
 pub fn Habit.fits(self, lesson: Move) -> Bool {
   claim never panics

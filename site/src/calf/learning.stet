@@ -16,6 +16,9 @@ pub fn learn(lessons: [Move]) -> Tree? {
   claim (result is none) == lessons.is_empty()
   claim if result is some(tree) { is_taught_by(tree, lessons) }
 
+  // A rule never names a number that wasn't kept on its branch.
+  claim if result is some(tree) { is_allowed(tree, lessons) }
+
   // These are README.md's numbers, so that a change to the constants can't pass unnoticed.
   claim if result is some(tree) { tree.size() <= 4 and tree.depth() <= 3 }
 
@@ -41,6 +44,15 @@ pub fn learn(lessons: [Move]) -> Tree? {
 spec fn beats(rival: Tree, tree: Tree, lessons: [Move]) -> Bool {
   rival.fitted(lessons) > tree.fitted(lessons)
     or (rival.fitted(lessons) == tree.fitted(lessons) and rival.size() < tree.size())
+}
+
+// Each rule is allowed by the lessons that reach it.
+spec fn is_allowed(tree: Tree, lessons: [Move]) -> Bool {
+  match tree {
+    :rule(habit) => habit.is_allowed_by(lessons)
+    :ask(question, yes, no) => is_allowed(yes, lessons.filter(it => question.answer(it.situation)))
+      and is_allowed(no, lessons.filter(it => not question.answer(it.situation)))
+  }
 }
 
 // Every rule repeats a choice that was really made on its branch, and no other habit would repeat

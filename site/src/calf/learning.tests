@@ -1,29 +1,8 @@
 import random
-import ../rules/hunt { Choice, Situation }
-import ../rules/samples { lesson }
-import ../rules/sea { Sea, hunt_in }
+import ../rules/samples { lesson, lessons_from, muddled_lessons }
+import ../rules/sea { Sea }
 
 const careful: Tree = :ask(:is_safe, :rule(:biggest_set), :rule(:send))
-
-fn lessons_from(sea: Sea, hunts: Int, choose: fn(Situation) -> Choice) -> List<Move> {
-  var lessons = List<Move>()
-  for index in 0..hunts {
-    var hunt = hunt_in(sea, index)
-    while not hunt.is_over() { expect hunt.play(choose(hunt.now)) }
-    lessons.extend(hunt.moves)
-  }
-
-  lessons
-}
-
-fn muddled_lessons(sea: Sea, hunts: Int) -> List<Move> {
-  var rng = random.new(sea)
-  lessons_from(sea, hunts, now => if rng.below(4) == 0 {
-    :send
-  } else {
-    :keep(now.dice[rng.below(6)])
-  })
-}
 
 test "with no lessons there's no tree, and one lesson makes one rule" {
   expect learn([]) is none

@@ -5,7 +5,7 @@ import ./dice { Dice }
 import ./floe { Floe, Ledge }
 import ./game { Game }
 import ./hunt { Choice, Move, Rerolls, Situation }
-import ./sea { Sea }
+import ./sea { Sea, hunt_in }
 
 // Its shoals are 1, 2 and 4, so a catch tells which ledges were washed.
 pub const thick_floe = Floe {
@@ -23,6 +23,26 @@ pub const thin_floe = Floe { ..thick_floe, ice: :thin }
 // A choice on the thick floe, where only the first reroll is safe.
 pub fn lesson(dice: Dice, rerolls: Rerolls, choice: Choice) -> Move {
   Move { situation: Situation { floe: thick_floe, dice, rerolls }, choice }
+}
+
+pub fn lessons_from(sea: Sea, hunts: Int, choose: fn(Situation) -> Choice) -> List<Move> {
+  var lessons = List<Move>()
+  for index in 0..hunts {
+    var hunt = hunt_in(sea, index)
+    while not hunt.is_over() { expect hunt.play(choose(hunt.now)) }
+    lessons.extend(hunt.moves)
+  }
+
+  lessons
+}
+
+pub fn muddled_lessons(sea: Sea, hunts: Int) -> List<Move> {
+  var rng = random.new(sea)
+  lessons_from(sea, hunts, now => if rng.below(4) == 0 {
+    :send
+  } else {
+    :keep(now.dice[rng.below(6)])
+  })
 }
 
 // Keeps the biggest set while it's safe to roll, and then sends the wave.

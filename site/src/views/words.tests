@@ -1,10 +1,14 @@
 // The models here go by the words that a player reads, and not by the names in the code. So a
 // rewording fails until somebody has checked it against what the calf does.
 import ../calf/habit { habits }
+import ../calf/layout { lay_out }
+import ../calf/learning { learn }
 import ../calf/question { Question }
+import ../calf/tree { lessons_along }
 import ../rules/dice { Dice, Face, faces }
 import ../rules/floe { Floe }
-import ../rules/sea { hunt_in }
+import ../rules/samples { muddled_lessons }
+import ../rules/sea { Sea, hunt_in }
 
 fn showing(dice: Dice, face: Int) -> Int { dice.count(die => die == face) }
 
@@ -111,6 +115,17 @@ test "each rule does what its name and its explanation say, for every roll" {
   for dice in every_roll() {
     for habit in habits {
       expect habit.choose(dice) == choice_as_worded("{rule(habit)}: {meaning(habit)}", dice)
+    }
+  }
+}
+
+test "any number in a rule's words is one that the player kept on its branch" (sea: Sea) {
+  lessons = muddled_lessons(sea, 1 + sea % 10)
+  tree = learn(lessons) else return
+  for node in lay_out(tree) {
+    :rule(habit) = node.part else continue
+    for face in faces.filter(face => "{rule(habit)} {meaning(habit)}".contains("{face}")) {
+      expect lessons_along(node.branch, lessons).any(lesson => lesson.choice == :keep(face))
     }
   }
 }
