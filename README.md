@@ -9,10 +9,6 @@ It's written in Stet, whose web pages are experimental. It has been tried only i
     stet prove
     stet release        # writes the site to site/dist, to be served at the top of a site
 
-## An open question for the owner
-
-**May a rule name a number that you never kept?** Today it may. Sea 26 opens with 3 2 6 6 6 2, and if you keep the 3, the calf learns "Keep 4s, or the nearest". That repeats your choice, but given a 3 and a 4 it keeps the 4. The stricter reading of "only from choices you actually made" would allow "Keep 4s" only on a branch where you kept a 4. That would change the calf and the score of some saved games, so it's left as it is.
-
 ## How to play
 
 - **Matching dice add up to a wave.** Three 5s make a wave of 15, which reaches the fish on every ledge up to 15. Four alike tip thin ice and five tip thick ice, which gets every fish.
@@ -28,7 +24,11 @@ A saved game's tree is learned again when it opens, so one from an earlier versi
 
 ## How the calf learns
 
-Each time you roll or send, what you saw and what you chose make a lesson. How it turned out doesn't count, and nor does a wave that went by itself. The calf has ten questions that it can ask, such as "Is the next roll safe?", and nine habits, such as "Keep the biggest set". It searches the trees of up to four questions, with up to three on a branch, for the one that repeats most of your choices. A tie goes to the smaller tree, and then to a fixed order: the top question that comes first on the page of help, then the smaller yes side, and so on down each side. A rule takes the first habit that fits best, in the order of calf/habit.stet. With no lessons, it has no tree.
+Each time you roll or send, what you saw and what you chose make a lesson. How it turned out doesn't count, and nor does a wave that went by itself. The calf has ten questions that it can ask, such as "Is the next roll safe?", and nine habits, such as "Keep the biggest set".
+
+**A rule names only a number that you kept on its branch.** "Keep 2s, or the nearest", and the same rule for 3s, 4s or 5s, is allowed only where you kept that very number in a lesson that reaches that rule. Keeping it on another branch doesn't count. The other five habits name no number, and are allowed anywhere. A tree is allowed if all of its rules are.
+
+The calf searches the allowed trees of up to four questions, with up to three on a branch, for the one that repeats most of your choices. A tie goes to the smaller tree, and then to a fixed order: the top question that comes first on the page of help, then the smaller yes side, and so on down each side. A rule takes the first allowed habit that fits best, in the order of calf/habit.stet. With no lessons, it has no tree.
 
 At the end it's ranked by its average on 1,000 practice floes, which are the same for every calf. The rank isn't part of the score.
 
@@ -36,9 +36,10 @@ At the end it's ranked by its average on 1,000 practice floes, which are the sam
 
 These are proved of the code in rules/, calf/ and saving.stet, for calls that return. No proof covers what the page draws, or which step a button takes.
 
-- **The calf's rules come only from choices that you made.** The lessons are just the choices that were played in your hunts, in order. Every rule repeats at least one of them on its own branch, and none of the other habits would repeat more. That doesn't mean that you ever kept the number that a rule names.
+- **The calf's rules come only from choices that you made.** The lessons are just the choices that were played in your hunts, in order. Every rule repeats at least one of them on its own branch, and no other allowed habit would repeat more.
+- **A rule never names a number that you didn't keep on its branch.** That only the habits for 2s to 5s have a number in their words is tested.
 - **The same lessons always give the same tree.** A game's tree is a function of its lessons alone. Which tree wins a tie is only tested.
-- **The tree is small, and the best of its size.** It has at most four questions, and at most three on a branch. No tree within those limits repeats more of your choices, or as many with fewer questions.
+- **The tree is small, and the best of its size.** It has at most four questions, and at most three on a branch. No allowed tree within those limits repeats more of your choices, or as many with fewer questions.
 - **Each decision comes with the branch that it followed.** That branch is in the tree, has the answers that its questions give for those dice, and ends at the rule that made the choice. Every move in the calf's hunts is that choice, and the tree gives it again when you look back. How a question is answered, and showing the branch, are only tested.
 - **The calf always reaches a decision,** provided that the stack has room for a branch.
 - **A habit keeps the set that suits it best:** the biggest, the tallest or the nearest to its number. A tie goes to the higher number.
@@ -51,8 +52,8 @@ These are proved of the code in rules/, calf/ and saving.stet, for calls that re
 These are only tested:
 
 - That each question and rule means what its words say. A model that goes by the words is tried on every set of six dice, and for the questions, on twenty floes.
-- That a tie goes to the fixed order, which is compared with a list of every small tree, and that the order of the lessons doesn't matter.
-- That a saved game comes back the same, and that one saved with any other tree opens in the same hunt with all of your choices. One saved game's tree and score are pinned, and so are the total scores of a hundred others. If those change, so do people's saved games.
+- That a tie goes to the fixed order, which is compared with a list of every small allowed tree, and that the order of the lessons doesn't matter.
+- That a saved game comes back the same, and that one saved with any other tree opens in the same hunt with all of your choices. Two games that the first version saved are pinned, and so are the total scores of a hundred others. If those change, so do people's saved games.
 - That every sea gives the calf at least one lesson, that first rolls and rerolls are fair, and the odds and the final report.
 - That a branch is shown in full. Each branch of a tree with four questions is read back from the speech, the diagram's boxes and limbs, and the look back, along with the choices that taught its rule.
 - The rest of the page: its controls and keys, its text and figures, saving, two tabs in one game, and on the canvas, the wave's height and which fish are gold or gone.

@@ -242,6 +242,38 @@ test "a game that was saved by the first version has the same calf, and the same
   expect text_of(tab, ".results h2 b") == "41 fish"
 }
 
+// The first version saved this at the start of the calf's ninth hunt, with a rule that named 3s.
+const first_eighteen_hunts = `{"sea":200,"steps":[{"choose":{"keep":2}},`
+  + `{"choose":"send"},"swim_on",`.repeat(10)
+  + `"let_calf_choose","swim_on",`.repeat(4)
+  + `"let_calf_choose","let_calf_choose","swim_on",`
+  + `"let_calf_choose","let_calf_choose","let_calf_choose","swim_on",`
+  + `"let_calf_choose","let_calf_choose","swim_on",`
+  + `"let_calf_choose","let_calf_choose","swim_on"`
+
+// It ended with 41 fish.
+const all_twenty_hunts = first_eighteen_hunts + `,"let_calf_choose","swim_on"`.repeat(2)
+
+test "a finished game whose tree wasn't allowed is still finished, with the new tree's score" {
+  tab = open_blank_tab()
+  tab.store(:local, "game", all_twenty_hunts + "]}")
+  tab.store(:local, "best", "41")
+  tab.visit("/")
+  expect text_of(tab, ".results h2") == "Together you caught 37 fish. Your best is 41."
+  expect tab.stored(:local, "best") == "41"
+}
+
+test "a game whose tree wasn't allowed opens in the same hunt, and goes on being saved" {
+  tab = open_blank_tab()
+  tab.store(:local, "game", first_eighteen_hunts + "]}")
+  tab.visit("/")
+  expect text_of(tab, "#caption") == "The calf's hunt 9 of 10"
+  expect text_of(tab, "#score") == "33 fish in all" and tab.count(css("#other-game")) == 0
+  tab.click("Skip to end")
+  tab.reload()
+  expect text_of(tab, ".results h2 b") == "37 fish"
+}
+
 // The game as it would have been saved, `taken` steps into the second half, by a version whose calf
 // learned some other tree from these lessons.
 fn saved_with(tree: Tree, taught: Game, taken: Int) -> Saved {

@@ -57,13 +57,19 @@ fn Habit.liking(self, wave: Wave) -> Int {
   }
 }
 
-// "Keep 2s, or the nearest", and the same for 3s, 4s or 5s, needs a lesson in which that very number
-// was kept. The other five habits name no number.
+// "Keep 2s, or the nearest", and the same for 3s, 4s or 5s, needs a lesson in which that very
+// number was kept. The other five habits name no number.
 pub spec fn Habit.is_allowed_by(self, lessons: [Move]) -> Bool {
   match self {
     :nearest(face) if 2 <= face <= 5 => lessons.any(lesson => lesson.choice == :keep(face))
     else => true
   }
+}
+
+// Whether this one lesson is enough to allow the habit.
+pub fn Habit.may_come_from(self, lesson: Move) -> Bool {
+  :nearest(face) = self else return true
+  face == 1 or face == 6 or lesson.choice == :keep(face)
 }
 
 // Whether this habit would have made the very choice that was made.

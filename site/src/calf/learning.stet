@@ -22,10 +22,13 @@ pub fn learn(lessons: [Move]) -> Tree? {
   // These are README.md's numbers, so that a change to the constants can't pass unnoticed.
   claim if result is some(tree) { tree.size() <= 4 and tree.depth() <= 3 }
 
-  // No tree within those limits repeats more of the choices, or as many with fewer questions.
+  // No allowed tree within those limits repeats more of the choices, or as many with fewer
+  // questions.
   claim if result is some(tree) {
     every rival: Tree {
-      if rival.size() <= 4 and rival.depth() <= 3 { not beats(rival, tree, lessons) }
+      if rival.size() <= 4 and rival.depth() <= 3 and is_allowed(rival, lessons) {
+        not beats(rival, tree, lessons)
+      }
     }
   }
 
@@ -33,7 +36,9 @@ pub fn learn(lessons: [Move]) -> Tree? {
   best = best_outline(lessons, max_questions, max_questions_in_a_row)
   grown = grow(best, lessons)
   prove every rival: Tree {
-    if rival.size() <= 4 and rival.depth() <= 3 { not beats(rival, grown, lessons) }
+    if rival.size() <= 4 and rival.depth() <= 3 and is_allowed(rival, lessons) {
+      not beats(rival, grown, lessons)
+    }
   } by {
     outline_does_as_well(rival, lessons)
   }
@@ -55,13 +60,14 @@ spec fn is_allowed(tree: Tree, lessons: [Move]) -> Bool {
   }
 }
 
-// Every rule repeats a choice that was really made on its branch, and no other habit would repeat
+// Every rule repeats a choice that was really made on its branch, and no allowed habit would repeat
 // more of them. So every question has been seen with both of its answers, too.
 pub spec fn is_taught_by(tree: Tree, lessons: [Move]) -> Bool {
   match tree {
     :rule(habit) => lessons.any(lesson => habit.choose(lesson.situation.dice) == lesson.choice)
       and habits.all(
-        other => lessons.count(it => other.fits(it)) <= lessons.count(it => habit.fits(it))
+        other => not other.is_allowed_by(lessons)
+          or lessons.count(it => other.fits(it)) <= lessons.count(it => habit.fits(it))
       )
     :ask(question, yes, no) => is_taught_by(
       yes,
@@ -72,7 +78,7 @@ pub spec fn is_taught_by(tree: Tree, lessons: [Move]) -> Bool {
 
 fn grow(outline: Outline, lessons: [Move]) -> Tree {
   require lessons.size > 0
-  claim is_taught_by(result, lessons)
+  claim is_taught_by(result, lessons) and is_allowed(result, lessons)
   claim result.size() <= outline.size() and result.depth() <= outline.depth()
   claim result.fitted(lessons) == outline.fitted(lessons)
 
@@ -89,24 +95,30 @@ fn grow(outline: Outline, lessons: [Move]) -> Tree {
 
 fn commonest_habit(lessons: [Move]) -> Habit {
   require lessons.size > 0
-  claim lessons.any(lesson => result.fits(lesson))
+  claim lessons.any(lesson => result.fits(lesson)) and result.is_allowed_by(lessons)
   claim every other in habits {
-    lessons.count(it => other.fits(it)) <= lessons.count(it => result.fits(it))
+    if other.is_allowed_by(lessons) {
+      lessons.count(it => other.fits(it)) <= lessons.count(it => result.fits(it))
+    }
   }
 
   claim Tree.rule(result).fitted(lessons) == most_by_one_habit(lessons)
 
-  // Some habit fits the first lesson, so the commonest fits at least one.
+  // Some allowed habit fits the first lesson, so the commonest fits at least one.
   spec copycat: Habit = if lessons[0].choice is :keep(face) { :nearest(face) } else { :send }
-  prove habits.has(copycat) and copycat.fits(lessons[0])
+  prove habits.has(copycat) and copycat.fits(lessons[0]) and copycat.is_allowed_by(lessons)
   prove lessons.count(it => copycat.fits(it)) > 0
 
   var best = habits[0]
   for at, habit in habits {
+    invariant best.is_allowed_by(lessons)
     invariant every other in habits[..at] {
-      lessons.count(it => other.fits(it)) <= lessons.count(it => best.fits(it))
+      if other.is_allowed_by(lessons) {
+        lessons.count(it => other.fits(it)) <= lessons.count(it => best.fits(it))
+      }
     }
 
+    if not lessons.any(it => habit.may_come_from(it)) { continue }
     if lessons.count(it => habit.fits(it)) > lessons.count(it => best.fits(it)) { best = habit }
   }
 

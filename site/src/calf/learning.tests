@@ -8,7 +8,7 @@ test "with no lessons there's no tree, and one lesson makes one rule" {
   expect learn([]) is none
   expect learn([lesson([2, 2, 2, 5, 5, 6], 0, :send)]) == :rule(:send)
   expect learn([lesson([2, 2, 2, 5, 5, 6], 0, :keep(5))]) == :rule(:tallest_wave)
-  expect learn([lesson([2, 2, 2, 3, 6, 6], 0, :keep(3))]) == :rule(:nearest(4))
+  expect learn([lesson([2, 2, 2, 3, 6, 6], 0, :keep(3))]) == :rule(:nearest(3))
 }
 
 test "a choice that could mean two things is cleared up by the next" {
@@ -39,9 +39,15 @@ test "the same lessons give the same tree, in any order" (sea: Sea) {
   expect learn(shuffled) == learn(lessons)
 }
 
-// A slow, plain model: the most lessons that any tree of this size can fit.
+// The habits that a rule may have where these lessons reach it, in the order that settles ties.
+fn allowed_habits(lessons: [Move]) -> List<Habit> {
+  never_kept = [2, 3, 4, 5].filter(number => lessons.all(it => it.choice != :keep(number)))
+  habits.filter(habit => never_kept.all(number => habit != :nearest(number)))
+}
+
+// A slow, plain model: the most lessons that any allowed tree of this size can fit.
 fn best_fit(lessons: [Move], questions: Int, depth: Int) -> Int {
-  var best = habits.map(habit => lessons.count(it => habit.fits(it))).max() else 0
+  var best = allowed_habits(lessons).map(habit => lessons.count(it => habit.fits(it))).max() else 0
   if depth == 0 or best == lessons.size { return best }
   for question in Question.all {
     yeses = lessons.filter(it => question.answer(it.situation))
@@ -57,7 +63,7 @@ fn best_fit(lessons: [Move], questions: Int, depth: Int) -> Int {
   best
 }
 
-test "no small tree fits more lessons, and none with fewer questions fits as many" {
+test "no small allowed tree fits more lessons, and none with fewer questions fits as many" {
   lessons = muddled_lessons(each(1..=12), each(3, 10))
   tree = learn(lessons) else panic("there were lessons")
   fitted = lessons.count(it => tree.fits(it))
@@ -69,15 +75,13 @@ test "no small tree fits more lessons, and none with fewer questions fits as man
 
 data Candidate { tree: Tree, fitted: Int }
 
-// A second model, for ties. It lists every tree with just this many questions, in README.md's
-// order.
+// A second model, for ties. It lists every allowed tree with just this many questions, in
+// README.md's order.
 fn trees_in_order(lessons: [Move], questions: Int, depth: Int) -> List<Candidate> {
   if lessons.is_empty() or questions >= 2.pow(depth) { return [] }
   if questions == 0 {
-    rules = habits.map(habit => Candidate {
-      tree: :rule(habit),
-      fitted: lessons.count(it => habit.fits(it)),
-    })
+    rules = allowed_habits(lessons)
+      .map(habit => Candidate { tree: :rule(habit), fitted: lessons.count(it => habit.fits(it)) })
 
     return [first_of_the_best(rules)]
   }

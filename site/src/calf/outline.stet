@@ -23,8 +23,8 @@ pub spec fn Outline.depth(self) -> Int {
   }
 }
 
-// How many of the lessons an outline fits, once each end has its best habit. A question that all of
-// them answer alike is never asked, so it counts as an end.
+// How many of the lessons an outline fits, once each end has its best allowed habit. A question
+// that all of them answer alike is never asked, so it counts as an end.
 pub spec fn Outline.fitted(self, lessons: [Move]) -> Int {
   claim 0 <= result <= lessons.size
 
@@ -39,15 +39,25 @@ pub spec fn most_by_one_habit(lessons: [Move]) -> Int {
   opaque
 
   claim 0 <= result <= lessons.size
-  claim every habit in habits { lessons.count(it => habit.fits(it)) <= result }
-  claim any habit in habits { lessons.count(it => habit.fits(it)) == result }
+  claim every habit in habits {
+    if habit.is_allowed_by(lessons) { lessons.count(it => habit.fits(it)) <= result }
+  }
+
+  claim any habit in habits {
+    habit.is_allowed_by(lessons) and lessons.count(it => habit.fits(it)) == result
+  }
 
   var most = lessons.count(it => habits[0].fits(it))
   for at, habit in habits {
-    invariant every other in habits[..at] { lessons.count(it => other.fits(it)) <= most }
-    invariant any other in habits { lessons.count(it => other.fits(it)) == most }
+    invariant every other in habits[..at] {
+      if other.is_allowed_by(lessons) { lessons.count(it => other.fits(it)) <= most }
+    }
 
-    most = max(most, lessons.count(it => habit.fits(it)))
+    invariant any other in habits {
+      other.is_allowed_by(lessons) and lessons.count(it => other.fits(it)) == most
+    }
+
+    if habit.is_allowed_by(lessons) { most = max(most, lessons.count(it => habit.fits(it))) }
   }
 
   most

@@ -7,14 +7,16 @@ import ./question { Question }
 
 part proofs/search
 
-// A lesson's answer to each question, and whether each habit fits it. The search needs these
-// thousands of times, so they're worked out once.
-type Note { lesson: ProofOnly<Move>, answers: List<Bool>, fits: List<Bool> }
+// A lesson's answer to each question, and whether it fits and allows each habit. The search needs
+// these thousands of times, so they're worked out once.
+type Note { lesson: ProofOnly<Move>, answers: List<Bool>, fits: List<Bool>, allows: List<Bool> }
   claim @answers.size == Question.all.size and @fits.size == habits.size
+  claim @allows.size == habits.size
   claim every index, question in Question.all {
     @answers[index] == question.answer(@lesson.situation)
   }
   claim every index, habit in habits { @fits[index] == habit.fits(@lesson) }
+  claim every index, habit in habits { @allows[index] == habit.may_come_from(@lesson) }
 
 fn Note.new(lesson: Move) -> Note {
   claim result.lesson == lesson
@@ -23,6 +25,7 @@ fn Note.new(lesson: Move) -> Note {
     lesson: proof_only(lesson),
     answers: Question.all.map(question => question.answer(lesson.situation)),
     fits: habits.map(habit => habit.fits(lesson)),
+    allows: habits.map(habit => habit.may_come_from(lesson)),
   }
 }
 
@@ -91,7 +94,7 @@ fn Proposal.beats(self, other: Proposal) -> Bool {
   @fitted > other.fitted or (@fitted == other.fitted and @questions < other.questions)
 }
 
-// The most notes in the group that any one habit fits.
+// The most notes in the group that any one allowed habit fits.
 fn most_fitted(notes: [Note], group: [Int]) -> Int {
   proved require every i in group { 0 <= i < notes.size }
   spec lessons = lessons_in(notes, group)
@@ -99,12 +102,16 @@ fn most_fitted(notes: [Note], group: [Int]) -> Int {
 
   var most = 0
   for habit in 0..habits.size {
-    invariant most <= most_by_one_habit(lessons)
-    invariant every earlier in habits[..habit] { lessons.count(it => earlier.fits(it)) <= most }
+    invariant 0 <= most <= most_by_one_habit(lessons)
+    invariant every earlier in habits[..habit] {
+      if earlier.is_allowed_by(lessons) { lessons.count(it => earlier.fits(it)) <= most }
+    }
 
     proof notes_fit_as_lessons_do(notes, group, habit)
+    proof notes_allow_as_lessons_do(notes, group, habit)
     prove habits.has(habits[habit])
-    most = max(most, group.count(i => notes[i].fits[habit]))
+    fitted = group.count(i => notes[i].fits[habit])
+    if fitted > most and group.any(i => notes[i].allows[habit]) { most = fitted }
   }
 
   most

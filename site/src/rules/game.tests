@@ -48,11 +48,16 @@ test "a whole game plays back the same, from wherever it was saved" {
   expect game == whole
 }
 
-// Only a game's steps are saved. These totals were recorded from the first version, so if they
-// change, then so do the floes, dice, trees or scores of games that people have saved and shared.
-test "a hundred games come out as they always have" {
+// Only a game's steps are saved. So if these totals change, then so do the floes, dice, trees or
+// scores of games that people have saved and shared.
+test "a hundred games come out as they were recorded" {
   games = List.filled_by(100, i => played_out(taught_by_whim(i + 1)))
   expect games.sum(game => game.caught_by(:player)) == 2089
-  expect games.sum(game => game.caught_by(:calf)) == 2140
-  expect games.sum(game => game.sea * game.score()) == 217_585
+  expect games.sum(game => game.caught_by(:calf)) == 2151
+  expect games.sum(game => game.sea * game.score()) == 218_586
+
+  // In the first version, five of them had a rule that isn't allowed. This is its total for the
+  // rest.
+  unchanged = games.filter(game => game.sea is not 11 | 14 | 25 | 53 | 98)
+  expect unchanged.sum(game => game.sea * game.score()) == 208_610
 }

@@ -1,4 +1,5 @@
-// Why the best outline grows into the best tree: every rival has an outline that does as well.
+// Why the best outline grows into the best tree: every allowed rival has an outline that does as
+// well.
 part of learning
 
 // It leaves out each question that all of the lessons answer alike.
@@ -24,7 +25,9 @@ proof fn sides_add_up(question: Question, yes: Tree, no: Tree, lessons: [Move]) 
 
 proof fn outline_does_as_well(tree: Tree, lessons: [Move]) {
   claim outline_of(tree, lessons).is_within(tree.size(), tree.depth())
-  claim outline_of(tree, lessons).fitted(lessons) >= tree.fitted(lessons)
+  claim if is_allowed(tree, lessons) {
+    outline_of(tree, lessons).fitted(lessons) >= tree.fitted(lessons)
+  }
 
   if tree is :rule(habit) { rule_fits_what_its_habit_does(habit, lessons) }
   if tree is :ask(question, yes, no) {

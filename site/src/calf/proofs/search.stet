@@ -24,6 +24,14 @@ proof fn notes_fit_as_lessons_do(notes: [Note], group: [Int], index: Int) {
     == lessons_in(notes, group).count(it => habits[index].fits(it))
 }
 
+proof fn notes_allow_as_lessons_do(notes: [Note], group: [Int], index: Int) {
+  require every i in group { 0 <= i < notes.size }
+  require 0 <= index < habits.size
+  claim group.is_empty()
+    or group.any(i => notes[i].allows[index])
+      == habits[index].is_allowed_by(lessons_in(notes, group))
+}
+
 spec fn Proposal.is_true_of(self, lessons: [Move]) -> Bool {
   @fitted == @outline.fitted(lessons) and @questions == @outline.size()
 }
