@@ -20,7 +20,7 @@ The keys are 1 to 6 to pick, R to roll, S to send, N for next and P to start or 
 
 The browser keeps your best score and one game. A link such as `/?sea=3` gives a friend the same floes and dice. If your saved game has a lesson in it and isn't over, any other game offers the way back to it, and asks before a move of yours replaces it. Until then, that other game isn't saved.
 
-A saved game's tree is learned again when it opens, so one from an earlier version may get another tree and score. It keeps your own hunts and lessons, and opens in the same hunt, with the calf's earlier hunts as today's tree plays them. A finished game stays finished.
+A saved game's tree is learned again when it opens, so one from an earlier version may get another tree and score. It keeps your own hunts and lessons, and opens in the same hunt, with the calf's earlier hunts as today's tree plays them. A finished game stays finished, and opening it doesn't change your best score, even if the game now scores more.
 
 ## How the calf learns
 

@@ -15,6 +15,9 @@ live saved = storage.slot("game", Saved {}, on.outside_change: follow_other_tab(
 
 pub var game = opening_game(@saved.value, linked_sea()) else Game(random_sea())
 
+// This game was already over when the page loaded.
+pub var was_finished_earlier = @game.phase == :finished
+
 // The browser keeps one game. This is that game, if saving this tab's would lose it.
 pub live other_game: Saved? = if @saved.value.is_in_the_way_of(@game) { @saved.value } else { none }
 
@@ -123,7 +126,9 @@ fn follow_other_tab() {
   if @saved.value.sea == @game.sea { open(replay(@game.sea, @saved.value.steps)) }
 }
 
-fn open(take game: Game) { (@game, @picked, @reaction) = (game, none, none) }
+fn open(take game: Game) {
+  (@game, @picked, @reaction, @was_finished_earlier) = (game, none, none, false)
+}
 
 pub fn go_back_to_saved_game() { leave_for(opening_game(@saved.value, none) else return) }
 

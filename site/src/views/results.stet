@@ -22,6 +22,8 @@ pub view Results(game: Game, tree: Tree) {
   }
 
   task record_score {
+    // That game was counted when it ended, perhaps with another tree and another score.
+    if session.was_finished_earlier and @best.found is not none { return }
     score = game.score()
     @best.change(it => it = max(it, score))
   }

@@ -1,6 +1,8 @@
+import json
 import test_tabs { css, wait }
 import ../driving { keep, open_game, open_sea, push, send, text_of }
-import ../rules/samples { played_out, taught_at_random, taught_carefully }
+import ../rules/samples { played_out, taught_at_random, taught_by_whim, taught_carefully }
+import ../saving { Saved }
 
 with test_tabs
 
@@ -50,6 +52,19 @@ test "a higher score replaces the best" {
   tab.store(:local, "best", "90")
   tab.click("Skip to end")
   expect tab.stored(:local, "best") == "91"
+}
+
+// The first version's calf brought this game to 10 fish.
+test "opening a finished game leaves the best score as it was, even if its calf now does better" {
+  tab = open_game(played_out(taught_by_whim(14)))
+  tab.store(:local, "best", "10")
+  tab.reload()
+  expect text_of(tab, ".results h2 b") == "18 fish" and tab.stored(:local, "best") == "10"
+
+  // The next game that's played to its end still counts.
+  tab.store(:local, "game", json.encode(Saved.of(taught_carefully(14))))
+  tab.click("Skip to end")
+  expect tab.stored(:local, "best") == "{played_out(taught_carefully(14)).score()}"
 }
 
 test "a challenge has the score and a link to the same sea" {
