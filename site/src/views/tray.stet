@@ -3,7 +3,7 @@ import icons { Icon }
 import ../playback
 import ../rules/dice { dice_count }
 import ../rules/game { hunts_per_half }
-import ../rules/hunt { Hunt, Situation, max_rerolls }
+import ../rules/hunt { Hunt, max_rerolls }
 import ../session
 import ./die { Die }
 import ./words
@@ -14,7 +14,7 @@ pub view Tray() {
   <div class="tray" tabindex="-1">
     <div class="top">
       <DiceRow hunt={@hunt}/>
-      <Rolls now={@hunt.now}/>
+      <Rolls hunt={@hunt}/>
     </div>
     <p id="news" role="status">{news(@hunt)}</p>
     <div class="buttons">
@@ -54,17 +54,25 @@ fn times_rerolled(hunt: Hunt, place: Int) -> Int {
   hunt.moves.count(move => move.choice is :keep(face) and move.situation.dice[place] != face)
 }
 
-view Rolls(now: Situation) {
+view Rolls(hunt: Hunt) {
+  gone = if hunt.is_over() { max_rerolls } else { hunt.now.rerolls }
+
   <div class="rolls">
-    <small>"{(max_rerolls - now.rerolls).with_noun("roll", "rolls")} left"</small>
+    <small>
+      if hunt.is_over() {
+        "Hunt over"
+      } else {
+        "{(max_rerolls - gone).with_noun("roll", "rolls")} left"
+      }
+    </small>
     <ol>
       for roll in 0..max_rerolls {
-        is_safe = roll < now.floe.safe_rolls
+        is_safe = roll < hunt.now.floe.safe_rolls
         <li
           class.risky={not is_safe}
-          class.next={roll == now.rerolls}
-          class.used={roll < now.rerolls}
-          aria-hidden={roll < now.rerolls}
+          class.next={roll == gone}
+          class.used={roll < gone}
+          aria-hidden={roll < gone}
         >
           if is_safe {
             <Icon name={icons.shield_check}/> "safe"
