@@ -12,7 +12,7 @@ It's written in Stet, whose web pages are experimental. It has been tried only i
 ## How to play
 
 - **Matching dice add up to a wave.** Three 5s make a wave of 15, which reaches the fish on every ledge up to 15. Four alike tip thin ice and five tip thick ice, which gets every fish.
-- **Keep one number and roll the other dice,** up to three times, or stop and send your best wave. You can switch numbers between rolls. After the last roll, or with six alike, the wave goes by itself.
+- **Keep one number and roll the other dice,** up to three times, or stop and send your best wave, whatever is picked. You can switch numbers between rolls. After the last roll, or with six alike, the wave goes by itself.
 - **The first roll or two are safe.** The rest are risky: if one adds no match, you lose the floe.
 - **Watch the tree.** Before each choice, the calf shows what it would do. Open a rule to see the choices that taught it, or a hunt on the scorecard to look back at its decisions.
 

@@ -17,7 +17,7 @@ test "nothing can be rolled until a number is picked, and a pick takes its whole
   expect dice(tab) == "6 2 6 5 4 5" and tab.is_disabled("Roll the others")
   tab.click("Die 4: 5")
   expect tab.count(css(".dice [aria-pressed=true]")) == 2
-  expect text_of(tab, "#news") == "Keeping two 5s: a 52% chance of another. A miss is safe."
+  expect text_of(tab, "#news") == "Keeping two 5s: a 52% chance of another. A miss is safe." + " Sending takes the best wave, whatever is picked."
   expect text_of(tab, ".buttons button") == "Roll the other 4 | Send two 6s for 2 fish"
 }
 

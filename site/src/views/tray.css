@@ -44,5 +44,5 @@
   .dice { gap: 7px }
   .rolls { display: flex; gap: 8px; align-items: center }
   .rolls li { display: flex; gap: 3px; align-items: center; width: auto; padding: 2px 7px }
-  #news { min-height: 2lh }
+  #news { min-height: 3lh }
 }

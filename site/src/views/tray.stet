@@ -25,7 +25,12 @@ pub view Tray() {
 
 fn news(hunt: Hunt) -> Text {
   if hunt.is_over() { return words.ending(hunt) }
-  if session.held is some(wave) { return words.prospects(hunt.now, wave) }
+  if session.held is some(wave) {
+    prospects = words.prospects(hunt.now, wave)
+    if not session.is_players_turn or wave == hunt.now.best_wave() { return prospects }
+    return "{prospects} Sending takes the best wave, whatever is picked."
+  }
+
   if not session.is_players_turn { return "The calf is sending {words.offer(hunt.now)}." }
   "Pick a number to keep. Its dice add up to the height of your wave."
 }

@@ -1,7 +1,8 @@
 import test_tabs { BrowserTab, css }
 import ../driving { keep, open_game, open_sea, push, send, text_of }
 import ../rules/game { replay }
-import ../rules/samples { taught_carefully }
+import ../rules/hunt { Choice }
+import ../rules/samples { taught_at_random, taught_carefully }
 
 with test_tabs
 
@@ -30,4 +31,37 @@ test "nor is a roll offered after a collapse, the last roll, six alike or the ca
     replay(3, taught_carefully(3).steps + [:let_calf_choose, :let_calf_choose, :let_calf_choose]),
   )
   expect_no_roll_offered(open_game(game))
+}
+
+const best_wave_note = "Sending takes the best wave, whatever is picked."
+
+test "picking a lesser set says that sending takes the best wave, and it does" {
+  tab = open_sea(3)
+  tab.click("Die 2: 2")
+  expect text_of(tab, "#news")
+    == "Keeping one 2: a 60% chance of another. A miss is safe. {best_wave_note}"
+  push(tab, "Send two 6s for 2 fish")
+  expect text_of(tab, "#news") == "A wave of 12 washes off 2 of 11 fish."
+}
+
+test "that's said just when the picked set isn't the one that Send names" {
+  tab = open_sea(3)
+  expect not tab.has_text(css("#news"), best_wave_note)
+  for face in [2, 4, 5, 6] {
+    tab.press("{face}")
+    expect tab.has_text(css("#news"), best_wave_note) == (face != 6)
+  }
+
+  // The 5s stay picked after the roll, and have now become the best wave.
+  keep(tab, 5)
+  expect tab.is_visible("Send three 5s for 6 fish")
+    and not tab.has_text(css("#news"), best_wave_note)
+}
+
+test "it isn't said of the calf's pick, since there's no Send to press" {
+  game = taught_at_random(3)
+  expect game.tree.map(tree => tree.decide(game.hunt.now).choice)
+    != Choice.keep(game.hunt.now.best_wave().face)
+  tab = open_game(game)
+  expect tab.has_text(css("#news"), "Keeping") and not tab.has_text(css("#news"), best_wave_note)
 }
