@@ -30,7 +30,7 @@
   line-height: 18px;
 }
 
-.limb { grid-column: 1 / -1; width: 100%; height: 40px; overflow: visible; fill: none; stroke: var(--line); stroke-width: 2 }
+.limb { grid-column: 1 / -1; width: 100%; height: var(--limb-height, 40px); overflow: visible; fill: none; stroke: var(--line); stroke-width: 2 }
 .limb path { vector-effect: non-scaling-stroke }
 
 /* The light runs down the branch, one question at a time. */

@@ -1,4 +1,4 @@
-.mind { display: grid; grid-template-rows: auto 1fr auto; gap: 18px; align-items: center; padding: 16px 12px }
+.mind { display: grid; grid-template-rows: auto 1fr auto; gap: var(--mind-gap, 18px); align-items: center; padding: 16px 12px }
 
 .speaker { display: flex; gap: 14px; align-items: center; padding: 0 4px }
 #speech {
@@ -22,7 +22,7 @@
 
 .legend { display: flex; flex-wrap: wrap; gap: 2px 16px; justify-content: center; margin: 0; padding: 0; color: var(--faint); font-size: 0.87rem }
 .legend li { display: flex; gap: 6px; align-items: center; margin: 0 }
-.hint { margin-top: -16px }
+.hint { margin-top: calc(2px - var(--mind-gap, 18px)) }
 
 .welcome { padding: 0 16px }
 .welcome h2 { margin: 0 0 24px; font: 700 1.9rem/1.15 var(--font-heading); letter-spacing: 0 }

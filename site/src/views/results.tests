@@ -1,5 +1,5 @@
 import json
-import test_tabs { css, wait }
+import test_tabs { BrowserTab, css, wait }
 import ../driving { keep, open_game, open_sea, push, send, text_of }
 import ../rules/samples { played_out, taught_at_random, taught_by_whim, taught_carefully }
 import ../saving { Saved }
@@ -65,6 +65,26 @@ test "opening a finished game leaves the best score as it was, even if its calf 
   tab.store(:local, "game", json.encode(Saved.of(taught_carefully(14))))
   tab.click("Skip to end")
   expect tab.stored(:local, "best") == "{played_out(taught_carefully(14)).score()}"
+}
+
+fn bottom_of(tab: BrowserTab, selector: Str) -> F64 {
+  box = tab.bounding_box(css(selector))
+  box.y + box.height
+}
+
+// Seas 71 and 47 give two of the tallest trees that were found in 5,000 games.
+test "the whole final screen shows in a window of 1366 by 768, even with a tall tree" {
+  set_time_limit(120s)
+  tab = open_game(played_out(each(taught_carefully(3), taught_at_random(71), taught_by_whim(47))))
+  tab.resize(1366, 768)
+  wait(1s)
+  expect tab.bounding_box(css("h1")).y >= 0.0 and bottom_of(tab, ".scorecard") <= 768.0
+  expect bottom_of(tab, ".results") <= bottom_of(tab, ".panel:has(.results)")
+  expect bottom_of(tab, ".hint") <= bottom_of(tab, ".mind")
+
+  // A notice that the game isn't saved takes up another line.
+  tab.store(:local, "game", json.encode(Saved { sea: 1, steps: [:choose(:send)] }))
+  expect tab.is_visible("Go back to it") and bottom_of(tab, ".scorecard") <= 768.0
 }
 
 test "a challenge has the score and a link to the same sea" {
