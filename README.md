@@ -56,7 +56,7 @@ These are only tested:
 - That a saved game comes back the same, and that one saved with any other tree opens in the same hunt with all of your choices. Two games that the first version saved are pinned, and so are the total scores of a hundred others. If those change, so do people's saved games.
 - That every sea gives the calf at least one lesson, that first rolls and rerolls are fair, and the odds and the final report.
 - That a branch is shown in full. Each branch of a tree with four questions is read back from the speech, the diagram's boxes and limbs, and the look back, along with the choices that taught its rule.
-- The rest of the page: its controls and keys, its text and figures, saving, two tabs in one game, and on the canvas, the wave's height and which fish are gold or gone.
+- The rest of the page: its controls and keys, its text and figures, saving, two tabs in one game, that the final screen fits a window of 1366 by 768, and on the canvas, the wave's height, the words on the ledges and the ice, and which fish are gold or gone.
 
 The rest of the canvas and the styles, such as the color of a lit branch, were checked only by eye. The tests run the sound code, but nobody has listened to it.
 

@@ -2,6 +2,7 @@ import widgets/dialog
 import widgets/toasts
 import ./keys
 import ./rules/game { Game, hunts_per_half }
+import ./scene/pen { CanvasLettering, Lettering }
 import ./scene/scene { Scene }
 import ./session
 import ./views/header { Header }
@@ -11,6 +12,8 @@ import ./views/review { Review }
 import ./views/scorecard { Scorecard }
 import ./views/tray { Tray }
 import ./views/words
+
+with Lettering = CanvasLettering {}
 
 // No control gives up a saved game without asking.
 claim before session.save(given_up) { given_up is none or dialog.confirm returned true }

@@ -1,5 +1,5 @@
 import test_tabs { BrowserTab, css, open_tab, wait }
-import ./driving { dice, keep, open_game, open_sea, push, send, text_of }
+import ./driving { dice, keep, open_game, open_sea, paint_at, push, send, text_of }
 import ./rules/samples { taught_at_random }
 
 with test_tabs
@@ -17,7 +17,9 @@ test "nothing can be rolled until a number is picked, and a pick takes its whole
   expect dice(tab) == "6 2 6 5 4 5" and tab.is_disabled("Roll the others")
   tab.click("Die 4: 5")
   expect tab.count(css(".dice [aria-pressed=true]")) == 2
-  expect text_of(tab, "#news") == "Keeping two 5s: a 52% chance of another. A miss is safe." + " Sending takes the best wave, whatever is picked."
+  expect text_of(tab, "#news")
+    == "Keeping two 5s: a 52% chance of another. A miss is safe."
+      + " Sending takes the best wave, whatever is picked."
   expect text_of(tab, ".buttons button") == "Roll the other 4 | Send two 6s for 2 fish"
 }
 
@@ -58,13 +60,6 @@ test "a double click rolls only once" {
   tab.click("Die 4: 5")
   tab.double_click(css("#roll"))
   expect dice(tab) == "5 1 1 5 6 5"
-}
-
-// The color at a point of the drawing, which is 800 wide.
-fn paint_at(tab: BrowserTab, x: F64, y: F64) -> (Int, Int, Int) {
-  scale = tab.bounding_box(css("canvas")).width / 800.0
-  color = tab.color_at(css("canvas"), x * scale, y * scale)
-  (color.r, color.g, color.b)
 }
 
 // The first fish on each of sea 3's ledges.

@@ -40,3 +40,10 @@ pub fn keep(tab: BrowserTab, face: Int) {
 pub fn send(tab: BrowserTab) { push(tab, css("#send")) }
 
 pub fn text_of(tab: BrowserTab, selector: Str) -> Text { tab.texts(css(selector)).join(" | ") }
+
+// The color at a point of the drawing, which is 800 wide.
+pub fn paint_at(tab: BrowserTab, x: F64, y: F64) -> (Int, Int, Int) {
+  scale = tab.bounding_box(css("canvas")).width / 800.0
+  color = tab.color_at(css("canvas"), x * scale, y * scale)
+  (color.r, color.g, color.b)
+}

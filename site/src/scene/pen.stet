@@ -42,5 +42,16 @@ pub fn write(pen: Pen, text: Str, x: F64, y: F64, size: Int, color: Str) {
   pen.text_align = :center
   pen.text_baseline = :middle
   pen.fill_style = color
-  pen.fill_text(text, x, y)
+  Lettering.fill(pen, text, x, y)
+}
+
+// A test can't read words from pixels, so they go through a port, where it can listen.
+pub port Lettering {
+  fill(pen: Pen, text: Str, x: F64, y: F64)
+}
+
+pub data CanvasLettering {}
+
+pub CanvasLettering is Lettering {
+  fn fill(self, pen: Pen, text: Str, x: F64, y: F64) { pen.fill_text(text, x, y) }
 }
