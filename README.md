@@ -5,7 +5,7 @@ A keep-and-reroll dice game. You hunt ten ice floes while a young orca watches, 
 It's written in Stet, whose web pages are experimental. It has been tried only in Chromium.
 
     stet run --watch    # serves it at http://127.0.0.1:8080 (needs Node 22.15 or later)
-    stet test           # the page tests need Chromium
+    stet test --scripts # the page tests need Chromium, and the script needs Python 3
     stet prove
     stet release        # writes the site to site/dist, to be served at the top of a site
 
@@ -57,8 +57,9 @@ These are only tested:
 - That every sea gives the calf at least one lesson, that first rolls and rerolls are fair, and the odds and the final report.
 - That a branch is shown in full. Each branch of a tree with four questions is read back from the speech, the diagram's boxes and limbs, and the look back, along with the choices that taught its rule.
 - The rest of the page: its controls and keys, its text and figures, saving, two tabs in one game, that the final screen fits a window of 1366 by 768, and on the canvas, the wave's height, the words on the ledges and the ice, and which fish are gold or gone.
+- That the lit branch's boxes and limbs are brighter than the rest. A page test can't see a style, so test/lit-branch.py reads a screenshot, and runs only with `--scripts`.
 
-The rest of the canvas and the styles, such as the color of a lit branch, were checked only by eye. The tests run the sound code, but nobody has listened to it.
+The rest of the canvas and the styles were checked only by eye. The tests run the sound code, but nobody has listened to it.
 
 ## The code
 
