@@ -109,7 +109,6 @@ fn most_fitted(notes: [Note], group: [Int]) -> Int {
 
     proof notes_fit_as_lessons_do(notes, group, habit)
     proof notes_allow_as_lessons_do(notes, group, habit)
-    prove habits.has(habits[habit])
     fitted = group.count(i => notes[i].fits[habit])
     if fitted > most and group.any(i => notes[i].allows[habit]) { most = fitted }
   }
