@@ -37,7 +37,7 @@ At the end it's ranked by its average on 1,000 practice floes, which are the sam
 These are proved of the code in rules/, calf/ and saving.stet, for calls that return. No proof covers what the page draws, or which step a button takes.
 
 - **The calf's rules come only from choices that you made.** The lessons are just the choices that were played in your hunts, in order. Every rule repeats at least one of them on its own branch, and no other allowed habit would repeat more.
-- **A rule never names a number that you didn't keep on its branch.** That only the habits for 2s to 5s have a number in their words is tested.
+- **A rule never names a number that you didn't keep on its branch.** That the other habits have no number in their words is only tested.
 - **The same lessons always give the same tree.** A game's tree is a function of its lessons alone. Which tree wins a tie is only tested.
 - **The tree is small, and the best of its size.** It has at most four questions, and at most three on a branch. No allowed tree within those limits repeats more of your choices, or as many with fewer questions.
 - **Each decision comes with the branch that it followed.** That branch is in the tree, has the answers that its questions give for those dice, and ends at the rule that made the choice. Every move in the calf's hunts is that choice, and the tree gives it again when you look back. How a question is answered, and showing the branch, are only tested.
@@ -47,7 +47,7 @@ These are proved of the code in rules/, calf/ and saving.stet, for calls that re
 - **The calf hunts alone.** Each half has ten hunts, which are the sea's own whatever you chose before. You can make any legal choice in the first half, and none in the second, when the lessons no longer change.
 - **A wave collapses just when a risky roll adds no die to it.** Otherwise it goes just when you send it, after the third reroll, or with six alike. It gets the fish on the ledges that it reaches, or all of them if it tips the ice, and no other set on the table would have caught more.
 - **The score counts each hunt once.** A hunt can't be skipped, and one that's over stays as it ended.
-- **Saving never loses a choice of yours from a game that's under way,** unless that game is given up, and the page gives one up only after a yes in a dialog. Nor does it take that game back to an earlier hunt, or to an earlier step of a hunt that isn't over. Nothing else makes it refuse a save. That every save goes through this rule, and that the dialog is about the right game, are only tested.
+- **Saving never loses a choice of yours from a game that's under way,** unless that game is given up, and the page gives one up only after a yes in a dialog. Nor does it take that game back to an earlier hunt, or to an earlier step of a hunt that isn't over. Nothing else makes it refuse a save. That every save goes through this rule, that the dialog is about the right game, and that opening a save brings back each choice, are only tested.
 
 These are only tested:
 
@@ -63,7 +63,7 @@ The rest of the canvas and the styles were checked only by eye. The tests run th
 
 ## The code
 
-Everything is in site/src.
+Everything is in site/src, apart from the one script in test/.
 
 | | |
 |-|-|
