@@ -12,25 +12,51 @@ It's written in Stet, whose web pages are experimental. It has been tried only i
 ## How to play
 
 - **Matching dice add up to a wave.** Three 5s make a wave of 15, which reaches the fish on every ledge up to 15. Four alike tip thin ice and five tip thick ice, which gets every fish.
-- **Keep one number and roll the other dice,** up to three times, or stop and send your best wave, whatever is picked. You can switch numbers between rolls. After the last roll, or with six alike, the wave goes by itself.
+- **Keep one number and roll the other dice,** up to three times, or stop and send your best wave, whatever is picked. That's the set that catches most, and the tallest of those that tie. You can switch numbers between rolls. After the last roll, or with six alike, the wave goes by itself.
 - **The first roll or two are safe.** The rest are risky: if one adds no match, you lose the floe.
 - **Watch the tree.** Before each choice, the calf shows what it would do. Open a rule to see the choices that taught it, or a hunt on the scorecard to look back at its decisions.
 
 The keys are 1 to 6 to pick, R to roll, S to send, N for next and P to start or pause the calf.
 
-The browser keeps your best score and one game. A link such as `/?sea=3` gives a friend the same floes and dice. If your saved game has a lesson in it and isn't over, any other game offers the way back to it, and asks before a move of yours replaces it. Until then, that other game isn't saved.
+## The four waters
 
-A saved game's tree is learned again when it opens, so one from an earlier version may get another tree and score. It keeps your own hunts and lessons, and opens in the same hunt, with the calf's earlier hunts as today's tree plays them. A finished game stays finished, and opening it doesn't change your best score, even if the game now scores more.
+A sea's number gives the same ledges, fish, safe rolls and throws in all four.
+
+- **The Open Sea** has just the rules above. A first visit starts there.
+- **The Glacier.** Its ice never tips, even with six alike, so only height counts.
+- **The Reef.** Its ice is thin or thick, as in the Open Sea. A wave taller than 16 breaks on the reef: it catches nothing and tips nothing. A set is still every die that shows its number. Rolling one past 16 isn't a collapse, so the hunt goes on, and you can switch numbers. The page warns you when the kept set is too tall, or one more match would make it so.
+- **The Crossing.** In each half, hunts 1, 3, 5, 7 and 9 are Glacier floes, and the rest are Reef floes.
+
+New game and Teach a new calf offer the four, and choosing one starts a random sea in it. If your game is under way, you're then asked whether to leave it. Backing out of either changes nothing, though a calf that was hunting stays paused.
+
+## Saving and sharing
+
+The browser keeps a best score for each water, and one game, with its water. A save or a best score from before there were waters belongs to the Open Sea.
+
+A link such as `/?sea=3` gives a friend the same floes and dice, and `&water=glacier`, `reef` or `crossing` gives the water. No water, or an unknown one, means the Open Sea. Without a valid sea, the water is ignored.
+
+The same sea in another water is another game. If your saved game has a lesson in it and isn't over, any other game offers the way back to it, and asks before a move of yours replaces it. Until then, that other game isn't saved.
+
+A saved game's tree is learned again when it opens, so one from an earlier version may get another tree and score. It keeps your own hunts and lessons, and opens in the same hunt, with the calf's earlier hunts as today's tree plays them. A finished game stays finished, and opening it doesn't raise your best score, even if the game now scores more. It counts only if its water has no best score at all.
 
 ## How the calf learns
 
-Each time you roll or send, what you saw and what you chose make a lesson. How it turned out doesn't count, and nor does a wave that went by itself. The calf has ten questions that it can ask, such as "Is the next roll safe?", and nine habits, such as "Keep the biggest set".
+Each time you roll or send, what you saw and what you chose make a lesson. How it turned out doesn't count, and nor does a wave that went by itself. The calf has eleven questions that it can ask, such as "Is the next roll safe?", and nine habits, such as "Keep the biggest set".
+
+The questions go by the floe's real rules. Glacier ice isn't thin, and a wave that would break has no fish in reach. A floe is one match from tipping only if it isn't tipped yet, and one more die in some set would really tip it.
 
 **A rule names only a number that you kept on its branch.** "Keep 2s, or the nearest", and the same rule for 3s, 4s or 5s, is allowed only where you kept that very number in a lesson that reaches that rule. Keeping it on another branch doesn't count. The other five habits name no number, and are allowed anywhere. A tree is allowed if all of its rules are.
 
 The calf searches the allowed trees of up to four questions, with up to three on a branch, for the one that repeats most of your choices. A tie goes to the smaller tree, and then to a fixed order: the top question that comes first on the page of help, then the smaller yes side, and so on down each side. A rule takes the first allowed habit that fits best, in the order of calf/habit.stet. With no lessons, it has no tree.
 
-At the end it's ranked by its average on 1,000 practice floes, which are the same for every calf. The rank isn't part of the score.
+At the end it's ranked by its average on 1,000 practice floes, which are the same for every calf in that water. In the Crossing they alternate, Glacier first. The rank isn't part of the score.
+
+| | Splasher | Wave maker | Floe tipper | Pod leader |
+|-|-|-|-|-|
+| The Open Sea | 30 | 44 | 51 | 56 |
+| The Glacier | 25 | 36 | 42 | 46 |
+| The Reef | 21 | 31 | 35 | 39 |
+| The Crossing | 22 | 33 | 38 | 42 |
 
 ## The rules that it keeps
 
