@@ -45,7 +45,7 @@ test "P starts the calf, and pauses it" {
 test "the keys don't play while the help is open" {
   tab = open_sea(3)
   tab.click("How to play")
-  expect tab.count(css(".questions li")) == 10
+  expect tab.count(css(".questions li")) == 11
   tab.press("s")
   tab.press("escape")
   expect tab.is_visible("Send two 6s for 2 fish")

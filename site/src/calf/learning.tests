@@ -121,7 +121,7 @@ test "of the trees that tie, the calf takes the first in the fixed order" {
 test "the questions and the habits stay in the order that settles ties" {
   expect Question.all == [
     :is_safe, :has_every_fish, :has_any_fish, :has_four_fish, :has_half_the_fish,
-    :match_adds_four, :match_tips_floe, :has_three_alike, :has_high_pair, :is_ice_thin,
+    :match_adds_four, :match_tips_floe, :has_three_alike, :has_high_pair, :is_ice_thin, :has_reef,
   ]
   expect habits == [
     :send, :biggest_set, :tallest_wave,

@@ -1,6 +1,6 @@
 import ../rules/dice { Dice }
 import ../rules/floe { Floe }
-import ../rules/samples { thick_floe, thin_floe }
+import ../rules/samples { glacier_floe, reef_floe, thick_floe, thin_floe }
 
 fn yeses(floe: Floe, dice: Dice, rerolls: Int) -> Text {
   now = Situation { floe, dice, rerolls }
@@ -24,4 +24,19 @@ test "exactly four fish count as 4+, and exactly half as half" {
   floe.ledges[0].fish = 2
   now = Situation { floe, dice: [5, 5, 5, 1, 2, 3], rerolls: 1 }
   expect Question.has_four_fish.answer(now) and Question.has_half_the_fish.answer(now)
+}
+
+test "a glacier is neither thin nor ever one match from tipping" {
+  expect yeses(glacier_floe, each([1, 1, 1, 4, 3, 2], [1, 1, 1, 1, 3, 2], [1, 1, 1, 1, 1, 2]), 2)
+    == "has_three_alike"
+}
+
+test "at a reef, a match counts only if the wave would get over" {
+  expect yeses(reef_floe, [5, 5, 5, 1, 2, 3], 2)
+    == "has_any_fish has_three_alike has_high_pair is_ice_thin has_reef"
+  expect yeses(reef_floe, [6, 6, 6, 1, 1, 1], 2)
+    == "match_adds_four match_tips_floe has_three_alike has_high_pair is_ice_thin has_reef"
+
+  // Four 3s have tipped it already, although five would too.
+  expect not yeses(reef_floe, [3, 3, 3, 3, 1, 2], 2).contains("match_tips_floe")
 }

@@ -12,6 +12,9 @@ pub data Wave { face: Face, size: Int } where 0 <= size <= dice_count
 
 pub fn Wave.height(self) -> Int { @face * @size }
 
+// The wave after one more match. Six alike have no die left to add.
+pub fn Wave.grown(self) -> Wave { Wave { face: @face, size: min(@size + 1, dice_count) } }
+
 pub fn wave_of(dice: Dice, face: Face) -> Wave {
   claim result.face == face and result.size == dice.count(die => die == face)
 

@@ -83,6 +83,17 @@ pub fn Hunt.caught(self) -> Int {
   claim 0 <= result <= @now.floe.fish()
   claim result == if @outcome is some(:sent(_)) { @now.fish_in_reach() } else { 0 }
 
+  // Whoever hunts, no wave taller than 16 catches a fish at a reef, and none at a glacier catches a
+  // fish that's above it.
+  claim if @outcome is some(:sent(wave)) and @now.floe.has_reef and wave.height() > 16 {
+    result == 0
+  }
+
+  claim if @outcome is some(:sent(wave)) and @now.floe.ice == :glacier {
+    result
+      <= @now.floe.ledges.sum(ledge => if ledge.height <= wave.height() { ledge.fish } else { 0 })
+  }
+
   if @outcome is some(:sent(wave)) { @now.floe.fish_washed_by(wave) } else { 0 }
 }
 

@@ -1,4 +1,4 @@
-import ./samples { thick_floe }
+import ./samples { reef_floe, thick_floe }
 import ./sea { hunt_in }
 
 const first_roll: Dice = [5, 5, 1, 2, 3, 3]
@@ -43,6 +43,13 @@ test "six alike go by themselves, and that isn't recorded as a choice" {
   expect at_once.caught() == 7 and at_once.moves.is_empty()
   later = played([first_roll, [5; 6], a_five, a_five], [:keep(5)])
   expect later.caught() == 7 and later.moves.size == 1
+}
+
+test "a risky roll that takes a set past a reef's limit goes on, and the number can be switched" {
+  var hunt = Hunt(reef_floe, [first_roll, a_five, [1, 1, 1, 5, 4, 4], [4, 4, 1, 2, 1, 1]])
+  expect hunt.play(:keep(5)) and hunt.play(:keep(5))
+  expect hunt.now.dice == [5, 5, 5, 5, 4, 4] and not hunt.is_over()
+  expect hunt.play(:keep(4)) and hunt.caught() == 7
 }
 
 test "a die that wasn't rolled can't be kept, and a hunt that's over takes no more choices" {

@@ -19,6 +19,8 @@ pub const thick_floe = Floe {
 }
 
 pub const thin_floe = Floe { ..thick_floe, ice: :thin }
+pub const glacier_floe = Floe { ..thick_floe, ice: :glacier }
+pub const reef_floe = Floe { ..thin_floe, has_reef: true }
 
 // A choice on the thick floe, where only the first reroll is safe.
 pub fn lesson(dice: Dice, rerolls: Rerolls, choice: Choice) -> Move {

@@ -39,7 +39,7 @@ pub fn draw_floe(pen: Pen, motion: Motion) {
 fn draw_keel(pen: Pen, floe: Floe) {
   keel = match floe.ice {
     :thin => "M-168 0H168L156 30 70 38-20 35-110 38-158 28Z"
-    :thick => "M-168 0H168L160 52 112 92 50 84 0 108-70 86-120 90-160 48Z"
+    :thick | :glacier => "M-168 0H168L160 52 112 92 50 84 0 108-70 86-120 90-160 48Z"
   }
 
   fill_shape(pen, keel, "#d5f3fb")
@@ -72,10 +72,11 @@ fn draw_ledge(pen: Pen, ledge: Ledge) {
 pub fn label_ice(pen: Pen, motion: Motion) {
   if motion.stage.outcome is not none { return }
   ice = motion.stage.floe.ice
+  rule = if ice.tips_at is some(alike) { "{alike} alike tip it" } else { "never tips" }
   posed(
     pen,
     floe_pose(motion),
-    () => write(pen, "{ice.name} ice: {ice.tips_at} alike tip it", 0.0, 20.0, 21, "#0c3558"),
+    () => write(pen, "{ice.name} ice: {rule}", 0.0, 20.0, 21, "#0c3558"),
   )
 }
 

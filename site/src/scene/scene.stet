@@ -56,5 +56,6 @@ fn paint(pen: Pen, motion: Motion) {
 fn describe(stage: Stage) -> Text {
   floe = stage.floe
   ledges = floe.ledges.map(ledge => "{ledge.fish} fish at height {ledge.height}").join(", ")
-  "A floe with {ledges}. Its ice is {floe.ice.name}, so {floe.ice.tips_at} alike tip it."
+  alike = floe.ice.tips_at else return "A glacier with {ledges}. Glacier ice never tips."
+  "A floe with {ledges}. Its ice is {floe.ice.name}, so {alike} alike tip it."
 }

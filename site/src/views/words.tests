@@ -12,17 +12,31 @@ import ../rules/sea { Sea, hunt_in }
 
 fn showing(dice: Dice, face: Int) -> Int { dice.count(die => die == face) }
 
-fn alike_to_tip(floe: Floe) -> Int {
-  if floe.ice == :thin { 4 } else { 5 }
+// How many dice a set would have with `extra` more. There's no seventh die.
+fn size_with(now: Situation, face: Int, extra: Int) -> Int {
+  min(showing(now.dice, face) + extra, 6)
+}
+
+fn gets_there(floe: Floe, face: Int, size: Int) -> Bool { not floe.has_reef or face * size <= 16 }
+
+fn tips(floe: Floe, face: Int, size: Int) -> Bool {
+  gets_there(floe, face, size) and match floe.ice {
+    :thin => size >= 4
+    :thick => size >= 5
+    :glacier => false
+  }
+}
+
+fn some_set_tips(now: Situation, extra: Int) -> Bool {
+  now.dice.any(face => tips(now.floe, face, size_with(now, face, extra)))
 }
 
 // The most that any set on the table would catch, if it had `extra` more dice.
 fn reach(now: Situation, extra: Int) -> Int {
   catches = now.dice.map(face => {
-    size = showing(now.dice, face) + extra
-    washed =
-      now.floe.ledges.filter(it => size >= alike_to_tip(now.floe) or it.height <= face * size)
-    washed.sum(ledge => ledge.fish)
+    size = size_with(now, face, extra)
+    washed = now.floe.ledges.filter(it => tips(now.floe, face, size) or it.height <= face * size)
+    if gets_there(now.floe, face, size) { washed.sum(ledge => ledge.fish) } else { 0 }
   })
 
   catches.max() else panic("there are six dice")
@@ -30,8 +44,6 @@ fn reach(now: Situation, extra: Int) -> Int {
 
 fn answer_as_worded(text: Str, now: Situation) -> Bool {
   fish = now.floe.ledges.sum(ledge => ledge.fish)
-  has_alike = List.filled_by(7, size => faces.any(face => showing(now.dice, face) >= size))
-  tips_at = alike_to_tip(now.floe)
   match text {
     "Is the next roll safe?" => now.rerolls + 1 <= now.floe.safe_rolls
     "Is every fish in reach?" => reach(now, 0) == fish
@@ -39,10 +51,11 @@ fn answer_as_worded(text: Str, now: Situation) -> Bool {
     "Are 4+ fish in reach?" => reach(now, 0) >= 4
     "Are at least half the fish in reach?" => reach(now, 0) >= fish - reach(now, 0)
     "Could one more match add 4+ fish?" => reach(now, 1) >= reach(now, 0) + 4
-    "Is the floe one match from tipping?" => has_alike[tips_at - 1] and not has_alike[tips_at]
-    "Do 3+ dice match?" => has_alike[3]
+    "Is the floe one match from tipping?" => some_set_tips(now, 1) and not some_set_tips(now, 0)
+    "Do 3+ dice match?" => faces.any(face => showing(now.dice, face) >= 3)
     "Is there a pair of 5s or 6s?" => showing(now.dice, 5) > 1 or showing(now.dice, 6) > 1
     "Is the ice thin?" => now.floe.ice == :thin
+    "Is there a reef?" => now.floe.has_reef
     else => panic("say here what this question means: {text}")
   }
 }
