@@ -9,7 +9,7 @@ with test_tabs
 
 test "after the tenth hunt the calf waits for its cue, and the player can't touch its dice" {
   steps = taught_carefully(3).steps
-  tab = open_game(replay(3, steps[..steps.size - 1]))
+  tab = open_game(replay(3, :open_sea, steps[..steps.size - 1]))
   expect text_of(tab, "#caption") == "Your hunt 10 of 10"
   push(tab, "Hand over to the calf")
   wait(5s)

@@ -84,5 +84,5 @@ fn Saved.is_start_of(self, later: Saved) -> Bool {
 // The game to open with. A link to a sea comes before a game that was saved in another.
 pub fn opening_game(saved: Saved, linked: Sea?) -> Game? {
   sea = try (if linked is none { saved.sea } else { linked })
-  if saved.sea == sea { replay(sea, saved.steps) } else { Game(sea) }
+  if saved.sea == sea { replay(sea, :open_sea, saved.steps) } else { Game(sea, :open_sea) }
 }

@@ -54,7 +54,7 @@ test "a calf that's left playing doesn't save over another tab's game" {
 test "no control saves over a game from another tab unasked, whether or not this tab has heard of it" {
   set_time_limit(240s)
   taught = taught_carefully(1)
-  tab = open_game(each(Game(1), taught, played_out(taught)))
+  tab = open_game(each(Game(1, :open_sea), taught, played_out(taught)))
   other = json.encode(Saved { sea: 3, steps: [:choose(:keep(6))] })
   tab.store(:local, "game", other, is_heard: each(true, false))
   for control in ["6", "r", "s", "n", "p", "Skip to end", "New game", "s"] {
@@ -71,7 +71,7 @@ test "no control saves over a game from another tab unasked, whether or not this
 }
 
 fn open_link_over_saved_game() -> BrowserTab {
-  tab = open_game(replay(3, [:choose(:keep(6))]))
+  tab = open_game(replay(3, :open_sea, [:choose(:keep(6))]))
   expect tab.count(css("#other-game")) == 0
   tab.visit("/?sea=1")
   tab
@@ -279,7 +279,7 @@ test "a game whose tree wasn't allowed opens in the same hunt, and goes on being
 fn saved_with(tree: Tree, taught: Game, taken: Int) -> Saved {
   var steps = List<Step>()
   for index in 10..20 {
-    var hunt = hunt_in(taught.sea, index)
+    var hunt = hunt_in(taught.sea, :open_sea, index)
     while hunt.play(tree.decide(hunt.now).choice) { steps.push(:let_calf_choose) }
     steps.push(:swim_on)
   }
@@ -306,7 +306,7 @@ test "a game that was saved with any other tree opens in the same hunt, and can 
   expect not saved.is_in_the_way_of(game)
 
   var given_up = copy saved
-  expect given_up.record(Game(1), Saved.of(game)) succeeds
+  expect given_up.record(Game(1, :open_sea), Saved.of(game)) succeeds
 
   var played_on = copy saved
   _ = game.apply(:let_calf_choose) or game.apply(:swim_on)
@@ -316,7 +316,7 @@ test "a game that was saved with any other tree opens in the same hunt, and can 
 
 test "a game that's behind the saved one can't replace it, even by one step of the calf's" {
   steps = played_out(taught_carefully(3)).steps
-  var game = Game(3)
+  var game = Game(3, :open_sea)
   for taken, step in steps[..steps.size - 1] {
     expect Saved { sea: 3, steps: steps[..taken + 1] }.is_in_the_way_of(game)
     expect game.apply(step)

@@ -13,7 +13,7 @@ import ./sound
 
 live saved = storage.slot("game", Saved {}, on.outside_change: follow_other_tab())
 
-pub var game = opening_game(@saved.value, linked_sea()) else Game(random_sea())
+pub var game = opening_game(@saved.value, linked_sea()) else Game(random_sea(), :open_sea)
 
 // This game was already over when the page loaded.
 pub var was_finished_earlier = @game.phase == :finished
@@ -123,7 +123,7 @@ fn save(given_up: Saved? = none) {
 }
 
 fn follow_other_tab() {
-  if @saved.value.sea == @game.sea { open(replay(@game.sea, @saved.value.steps)) }
+  if @saved.value.sea == @game.sea { open(replay(@game.sea, @game.water, @saved.value.steps)) }
 }
 
 fn open(take game: Game) {
@@ -153,6 +153,6 @@ pub action start_over() {
     if not is_sure { return }
   }
 
-  leave_for(Game(random_sea()))
+  leave_for(Game(random_sea(), :open_sea))
   save(given_up: if left.is_under_way() { left } else { none })
 }

@@ -1,6 +1,7 @@
 import random
 import ../rules/samples { lesson, lessons_from, muddled_lessons }
 import ../rules/sea { Sea }
+import ../rules/water { Water }
 
 const careful: Tree = :ask(:is_safe, :rule(:biggest_set), :rule(:send))
 
@@ -23,11 +24,11 @@ test "one exception that nothing explains is outvoted" {
 }
 
 test "a teacher who keeps to one small tree passes it on" {
-  expect learn(lessons_from(1, 10, now => careful.decide(now).choice)) == careful
+  expect learn(lessons_from(1, :open_sea, 10, now => careful.decide(now).choice)) == careful
 }
 
-test "a consistent teacher is never misquoted" (sea: Sea) {
-  lessons = lessons_from(sea, 10, now => careful.decide(now).choice)
+test "a consistent teacher is never misquoted" (sea: Sea, water: Water) {
+  lessons = lessons_from(sea, water, 10, now => careful.decide(now).choice)
   tree = learn(lessons) else panic("there were lessons")
   expect lessons.all(it => tree.fits(it)) and tree.question_count() <= 1
 }
@@ -112,7 +113,7 @@ fn first_of_the_best(candidates: [Candidate]) -> Candidate {
 }
 
 test "of the trees that tie, the calf takes the first in the fixed order" {
-  lessons = muddled_lessons(each(1..=20), each(2, 5, 10))
+  lessons = muddled_lessons(each(1..=20), each(2, 5, 10), water: each(:open_sea, :crossing))
   all = [0, 1, 2, 3, 4].flat_map(questions => trees_in_order(lessons, questions, 3))
   expect learn(lessons) == first_of_the_best(all).tree
 }

@@ -1,6 +1,8 @@
 import ../rules/dice { Dice }
 import ../rules/floe { Floe }
+import ../rules/game { Game, replay }
 import ../rules/samples { glacier_floe, reef_floe, thick_floe, thin_floe }
+import ../rules/water { Water }
 
 fn yeses(floe: Floe, dice: Dice, rerolls: Int) -> Text {
   now = Situation { floe, dice, rerolls }
@@ -39,4 +41,19 @@ test "at a reef, a match counts only if the wave would get over" {
 
   // Four 3s have tipped it already, although five would too.
   expect not yeses(reef_floe, [3, 3, 3, 3, 1, 2], 2).contains("match_tips_floe")
+}
+
+test "the same three 6s on sea 3's first floe get each water's own answers" {
+  seen = [Water.open_sea, Water.glacier, Water.reef].map(
+    water => replay(3, water, [:choose(:keep(6))]).hunt.now
+  )
+  expect seen.all(now => now.dice == [6, 1, 6, 1, 6, 5])
+  expect seen.map(now => now.fish_in_reach()) == [6, 6, 0]
+  expect seen.map(now => Question.match_tips_floe.answer(now)) == [true, false, false]
+  expect seen.map(now => Question.is_ice_thin.answer(now)) == [true, false, true]
+}
+
+test "three 4s are one match from tipping thin ice at a reef" {
+  now = Game(28, :reef).hunt.now
+  expect now.dice == [6, 5, 5, 4, 4, 4] and Question.match_tips_floe.answer(now)
 }

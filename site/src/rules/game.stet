@@ -3,6 +3,7 @@ import ../calf/learning { learn }
 import ../calf/tree { Tree }
 import ./hunt { Choice, Hunt, Move }
 import ./sea { Sea, hunt_in }
+import ./water { Water }
 
 pub const hunts_per_half = 10
 
@@ -13,6 +14,7 @@ pub type Step = choose(Choice) | let_calf_choose | swim_on
 
 pub type Game {
   pub readonly sea: Sea,
+  pub readonly water: Water,
   pub readonly phase: Phase = :teaching,
   // The hunt that's on the table. It joins one of the two lists when the pod swims on from it.
   pub readonly hunt: Hunt,
@@ -45,6 +47,8 @@ pub type Game {
   claim every method {
     begins_with(@own_hunts, old @own_hunts) and begins_with(@calf_hunts, old @calf_hunts)
   }
+  // A game stays in the water that it began in.
+  claim every method { @water == old @water }
 
 spec fn is_played_by(hunt: Hunt, tree: Tree?) -> Bool {
   every move in hunt.moves {
@@ -56,16 +60,18 @@ spec fn begins_with(hunts: [Hunt], earlier: [Hunt]) -> Bool {
   earlier.size <= hunts.size and hunts[..earlier.size] == earlier
 }
 
-pub fn Game.new(sea: Sea) -> Game {
+pub fn Game.new(sea: Sea, water: Water) -> Game {
   claim result.lessons.is_empty() and result.steps.is_empty() and result.own_hunts.is_empty()
-  claim result.sea == sea and result.hunt == hunt_in(sea, 0)
+  claim result.sea == sea and result.water == water and result.hunt == hunt_in(sea, water, 0)
 
-  Game { sea, hunt: hunt_in(sea, 0) }
+  Game { sea, water, hunt: hunt_in(sea, water, 0) }
 }
 
 // Steps that aren't allowed are skipped, so any list gives a game that could have been played.
-pub fn replay(sea: Sea, steps: [Step]) -> Game {
-  var game = Game(sea)
+pub fn replay(sea: Sea, water: Water, steps: [Step]) -> Game {
+  claim result.sea == sea and result.water == water
+
+  var game = Game(sea, water)
   for step in steps {
     // The steps may have been saved with another tree, whose hunts were shorter.
     while step == :swim_on and game.apply(:let_calf_choose) {}
@@ -122,13 +128,13 @@ pub fn Game.apply(edit self, step: Step) -> Bool {
         == if @phase == :finished {
           old @hunt
         } else {
-          hunt_in(@sea, @own_hunts.size + @calf_hunts.size)
+          hunt_in(@sea, @water, @own_hunts.size + @calf_hunts.size)
         }
   } else {
     @own_hunts == old @own_hunts and @calf_hunts == old @calf_hunts
   }
 
-  // The sea and the steps are all that's saved, so no step may be left out.
+  // The sea, the water and the steps are all that's saved, so no step may be left out.
   claim @sea == old @sea and if result { @steps == old @steps + [step] }
 
   match step {
@@ -164,7 +170,7 @@ fn Game.swim_on(edit self) -> Bool {
   }
 
   if @own_hunts.size == hunts_per_half { @phase = :watching }
-  @hunt = hunt_in(@sea, @own_hunts.size + @calf_hunts.size)
+  @hunt = hunt_in(@sea, @water, @own_hunts.size + @calf_hunts.size)
   true
 }
 

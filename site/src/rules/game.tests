@@ -1,11 +1,12 @@
-import ./samples { played_out, taught_by_whim, taught_carefully }
+import ./dice { Wave }
+import ./samples { played_out, taught_by_whim, taught_carefully, taught_in_the_crossing }
 import ./sea { sea_count }
 
-test "a game has ten hunts in each half, and the score counts each once" (sea: Sea) {
-  game = played_out(taught_carefully(sea))
+test "a game has ten hunts in each half, and the score counts each once" (sea: Sea, water: Water) {
+  game = played_out(taught_carefully(sea, water: water))
   expect game.hunts_by(:player).size == 10 and game.hunts_by(:calf).size == 10
   hunts = game.hunts_by(:player) + game.hunts_by(:calf)
-  for index, hunt in hunts { expect hunt.now.floe == hunt_in(sea, index).now.floe }
+  for index, hunt in hunts { expect hunt.now.floe == hunt_in(sea, water, index).now.floe }
   expect game.score() == hunts.sum(hunt => hunt.caught())
   expect game.lessons == hunts[..10].flat_map(hunt => hunt.moves)
 }
@@ -13,12 +14,12 @@ test "a game has ten hunts in each half, and the score counts each once" (sea: S
 // A hunt that opens with six alike has no choice in it, and ten of those would teach nothing.
 test "in every sea, the calf gets a lesson before it has to hunt" {
   for number in 1..=sea_count {
-    expect [0, 1, 2].any(index => not hunt_in(number, index).is_over())
+    expect [0, 1, 2].any(index => not hunt_in(number, :open_sea, index).is_over())
   }
 }
 
 test "each hunter has to wait for their own half" {
-  var game = Game(1)
+  var game = Game(1, :open_sea)
   expect game.apply(:choose(:keep(game.hunt.now.dice[0])))
   expect not game.apply(:let_calf_choose)
   game = taught_carefully(1)
@@ -26,23 +27,23 @@ test "each hunter has to wait for their own half" {
 }
 
 test "a hunt can't be skipped, and a finished game takes no more steps" {
-  var game = Game(1)
+  var game = Game(1, :open_sea)
   expect not game.apply(:swim_on)
   game = played_out(taught_carefully(1))
   expect not game.apply(each(:swim_on, :let_calf_choose, :choose(:send)))
 }
 
-test "a game's steps play back to the same game" (sea: Sea, steps: List<Step>) {
-  game = replay(sea, steps)
-  expect replay(sea, game.steps) == game
+test "a game's steps play back to the same game" (sea: Sea, water: Water, steps: List<Step>) {
+  game = replay(sea, water, steps)
+  expect replay(sea, water, game.steps) == game
 }
 
 test "a whole game plays back the same, from wherever it was saved" {
   whole = played_out(taught_by_whim(each(1..=3)))
-  var game = Game(whole.sea)
+  var game = Game(whole.sea, :open_sea)
   for step in whole.steps {
     expect game.apply(step)
-    expect replay(game.sea, game.steps) == game
+    expect replay(game.sea, :open_sea, game.steps) == game
   }
 
   expect game == whole
@@ -60,4 +61,17 @@ test "a hundred games come out as they were recorded" {
   // rest.
   unchanged = games.filter(game => game.sea is not 11 | 14 | 25 | 53 | 98)
   expect unchanged.sum(game => game.sea * game.score()) == 208_610
+}
+
+test "six 2s go by themselves in every water, and tip any ice but a glacier's" {
+  hunts = Water.all.map(water => replay(35, water, [:choose(:keep(2))]).hunt)
+  expect hunts.all(hunt => hunt.outcome == :sent(Wave { face: 2, size: 6 }))
+  expect hunts.map(hunt => hunt.caught()) == [9, 2, 9, 2]
+}
+
+test "each half of the Crossing starts at a glacier, and takes turns with a reef" {
+  hunts = played_out(taught_in_the_crossing()).hunts_by(each(:player, :calf))
+  expect hunts.map(hunt => hunt.now.floe.ice == :glacier)
+    == List.filled_by(10, i => i is 0 | 2 | 4 | 6 | 8)
+  expect hunts.all(hunt => hunt.now.floe.has_reef != (hunt.now.floe.ice == :glacier))
 }

@@ -1,5 +1,6 @@
 import ./samples { reef_floe, thick_floe }
 import ./sea { hunt_in }
+import ./water { Water }
 
 const first_roll: Dice = [5, 5, 1, 2, 3, 3]
 const no_five: Dice = [1, 1, 1, 2, 6, 6]
@@ -60,9 +61,20 @@ test "a die that wasn't rolled can't be kept, and a hunt that's over takes no mo
   expect not hunt.play(:keep(5))
 }
 
+test "a sea has the same ledges, fish, safe rolls and throws in every water" (
+  sea: u16,
+  water: Water,
+  index: u8,
+) {
+  (open, other) = (hunt_in(sea, :open_sea, index), hunt_in(sea, water, index))
+  expect other.throws == open.throws and other.now.floe.ledges == open.now.floe.ledges
+  expect other.now.floe.safe_rolls == open.now.floe.safe_rolls
+  expect other.now.floe.ice == :glacier or other.now.floe.ice == open.now.floe.ice
+}
+
 // Each of the 36 pairs of faces should come up about 200 times.
 test "any two of a hunt's 24 dice are fair, and tell nothing about each other" {
-  hunts = List.filled_by(7200, i => hunt_in(1 + i / 20, i % 20).throws)
+  hunts = List.filled_by(7200, i => hunt_in(1 + i / 20, :open_sea, i % 20).throws)
   for later in 0..24 {
     for earlier in 0..later {
       var counts = [0; 36]

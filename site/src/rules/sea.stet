@@ -3,17 +3,18 @@ import random
 import ./dice { Dice }
 import ./floe { Floe, Ledge }
 import ./hunt { Hunt }
+import ./water { Water }
 
 pub const sea_count = 99_999
 
 pub type Sea = Int where 1 <= it <= sea_count
 
 // Each hunt has its own random numbers, so no choice in one hunt changes the dice of another.
-pub fn hunt_in(sea: Int, index: Int) -> Hunt {
+pub fn hunt_in(sea: Int, water: Water, index: Int) -> Hunt {
   claim result.moves.is_empty()
 
   var rng = random.stream(sea, index)
-  floe = draw_floe(edit rng)
+  floe = water.shape(draw_floe(edit rng), index)
   Hunt(floe, [throw(edit rng), throw(edit rng), throw(edit rng), throw(edit rng)])
 }
 

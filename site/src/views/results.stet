@@ -10,8 +10,8 @@ import ../session
 
 pub view Results(game: Game, tree: Tree) {
   live best = storage.slot("best", 0, shows_notice: false)
-  live average = skill(tree)
-  live rank = rank_for(@average)
+  live average = skill(tree, game.water)
+  live rank = rank_for(@average, game.water)
 
   // The buttons appear where the calf's were, so they wait out any click that was meant for those.
   var is_ready = false
@@ -38,14 +38,14 @@ pub view Results(game: Game, tree: Tree) {
       }
     </h2>
     <p id="report">
-      "With your floes and dice, the calf would have caught {catch_alone(tree, game.sea, hunts_per_half)}"
+      "With your floes and dice, the calf would have caught {catch_alone(tree, game.sea, game.water, hunts_per_half)}"
       " to your {game.caught_by(:player)}. Over {practice_floes.with_commas()} practice floes,"
       " it averages " <b>"{@average} fish"</b> " in ten hunts."
     </p>
     <ol class="ranks" aria-label="The calf's rank">
       for rank in Rank.all {
         <li aria-current={rank == @rank}>
-          <b>{rank.title}</b> <small>" {rank.least_skill}+"</small>
+          <b>{rank.title}</b> <small>" {rank.least_skill(game.water)}+"</small>
         </li>
       }
     </ol>

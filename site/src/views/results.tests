@@ -33,7 +33,7 @@ test "a whole game is taught by hand, played out by the calf, and reported" {
 
 test "a muddled calf's catch on the player's floes isn't the player's own" {
   game = played_out(taught_at_random(3))
-  alone = catch_alone(game.tree else panic("there were lessons"), 3, 10)
+  alone = catch_alone(game.tree else panic("there were lessons"), 3, :open_sea, 10)
   expect alone != game.caught_by(:player)
   expect open_game(game)
     .has_text(css("#report"), "caught {alone} to your {game.caught_by(:player)}.")

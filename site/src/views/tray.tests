@@ -25,10 +25,14 @@ test "once the wave is sent, no roll is left or outlined until the next floe" {
 
 test "nor is a roll offered after a collapse, the last roll, six alike or the calf's wave" {
   game = each(
-    replay(3, [:choose(:keep(5)), :choose(:keep(5))]),
-    replay(3, [:choose(:keep(5)), :choose(:keep(6)), :choose(:keep(6))]),
-    replay(1064, []),
-    replay(3, taught_carefully(3).steps + [:let_calf_choose, :let_calf_choose, :let_calf_choose]),
+    replay(3, :open_sea, [:choose(:keep(5)), :choose(:keep(5))]),
+    replay(3, :open_sea, [:choose(:keep(5)), :choose(:keep(6)), :choose(:keep(6))]),
+    replay(1064, :open_sea, []),
+    replay(
+      3,
+      :open_sea,
+      taught_carefully(3).steps + [:let_calf_choose, :let_calf_choose, :let_calf_choose],
+    ),
   )
   expect_no_roll_offered(open_game(game))
 }

@@ -9,6 +9,7 @@ import ../rules/dice { Dice, Face, faces }
 import ../rules/floe { Floe }
 import ../rules/samples { muddled_lessons }
 import ../rules/sea { Sea, hunt_in }
+import ../rules/water { Water }
 
 fn showing(dice: Dice, face: Int) -> Int { dice.count(die => die == face) }
 
@@ -111,9 +112,9 @@ fn expect_answers_as_worded(now: Situation) {
 }
 
 test "each question means what its words say, for every roll on a game's twenty floes" {
-  rolls = every_roll()
+  (water, rolls) = (each(Water.open_sea, Water.glacier, Water.reef), every_roll())
   for index in 0..20 {
-    floe = hunt_in(3, index).now.floe
+    floe = hunt_in(3, water, index).now.floe
     for i, dice in rolls {
       expect_answers_as_worded(Situation { floe, dice, rerolls: i % 3 })
     }
