@@ -1,6 +1,6 @@
 import test_tabs { BrowserTab, css, open_tab, wait }
 import ./driving { dice, keep, open_game, open_sea, paint_at, push, send, text_of }
-import ./rules/samples { taught_at_random }
+import ./rules/samples { played_out, taught_at_random, taught_carefully }
 
 with test_tabs
 
@@ -102,4 +102,12 @@ test "a full tree fits a phone, and owns up to its exceptions" {
 test "clicking at random breaks nothing" {
   set_time_limit(120s)
   open_sea(3).run_random_steps(40)
+}
+
+test "the water's name shows on a phone, in both halves and at the end" {
+  taught = taught_carefully(3, water: :crossing)
+  tab = open_game(each(Game(3, :crossing), taught, played_out(taught)))
+  tab.resize(360, 740)
+  expect tab.is_visible("The Crossing") and not tab.overflows_horizontally(css("html"))
+  expect tab.bounding_box(css("header")).height < 60.0
 }

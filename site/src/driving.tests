@@ -2,19 +2,26 @@
 import json
 import test_tabs { BrowserTab, css, open_blank_tab, open_tab, wait }
 import ./rules/game { Game }
+import ./rules/water { Water }
 import ./saving { Saved }
 
 // Sea 3 opens with 6 2 6 5 4 5, and its rerolls land as 5 1 1 1 6 5, 4 4 4 1 6 6 and 4 6 2 3 1 6.
 // Its floe is thin, with 2 fish at height 9, 4 at 14 and 5 at 22. One reroll is safe.
-pub fn open_sea(number: Int) -> BrowserTab {
-  tab = open_tab("/?sea={number}")
+pub fn open_sea(number: Int) -> BrowserTab { open_link("/?sea={number}") }
+
+pub fn open_water(number: Int, water: Water) -> BrowserTab {
+  open_link("/?sea={number}&water={water.name}")
+}
+
+fn open_link(address: Str) -> BrowserTab {
+  tab = open_tab(address)
   tab.set_frame_rate(2)
   tab
 }
 
 pub fn open_game(game: Game) -> BrowserTab {
   tab = open_blank_tab()
-  tab.store(:local, "game", json.encode(Saved { sea: game.sea, steps: game.steps }))
+  tab.store(:local, "game", json.encode(Saved.of(game)))
   tab.visit("/")
   tab.set_frame_rate(2)
   tab

@@ -1,19 +1,21 @@
-// Only a game's sea and steps are saved. The dice, the score and the tree are worked out again from
-// those, so a saved game can't give the calf a rule that it wasn't taught. If an earlier version
-// learned another tree from them, the calf's hunts may now take more steps than were saved, or
-// fewer.
+// Only a game's sea, water and steps are saved. The dice, the score and the tree are worked out
+// again from those, so a saved game can't give the calf a rule that it wasn't taught. If an earlier
+// version learned another tree from them, the calf's hunts may now take more steps than were saved,
+// or fewer.
 import json { Json }
 import ./rules/game { Game, Step, hunts_per_half, replay }
 import ./rules/sea { Sea }
+import ./rules/water { Water }
 
-pub data Saved { sea: Sea? = none, steps: List<Step> = [] }
+// A game that was saved before there were waters is in the Open Sea.
+pub data Saved { sea: Sea? = none, water: Water = :open_sea, steps: List<Step> = [] }
 pub Saved is Json
 
 pub fn Saved.of(game: Game) -> Saved {
-  claim result.sea == game.sea and result.steps == game.steps
+  claim result.sea == game.sea and result.water == game.water and result.steps == game.steps
   claim result.is_under_way() == (game.phase != :finished and not game.lessons.is_empty())
 
-  Saved { sea: game.sea, steps: game.steps }
+  Saved { sea: game.sea, water: game.water, steps: game.steps }
 }
 
 // The calf has had a lesson, and the game isn't over. Counting is much quicker than a replay.
@@ -43,6 +45,7 @@ fn Saved.calf_steps(self) -> Int {
 spec fn Saved.lives_on_in(self, later: Saved?) -> Bool {
   later is some(game)
     and game.sea == @sea
+    and game.water == @water
     and game.course().size >= @course().size
     and every i, step in @course() { game.course()[i] == step }
 }
@@ -78,11 +81,31 @@ pub fn Saved.is_in_the_way_of(self, game: Game) -> Bool {
 }
 
 fn Saved.is_start_of(self, later: Saved) -> Bool {
-  @sea == later.sea and later.course().starts_with(@course())
+  @sea == later.sea and @water == later.water and later.course().starts_with(@course())
 }
 
-// The game to open with. A link to a sea comes before a game that was saved in another.
-pub fn opening_game(saved: Saved, linked: Sea?) -> Game? {
-  sea = try (if linked is none { saved.sea } else { linked })
-  if saved.sea == sea { replay(sea, :open_sea, saved.steps) } else { Game(sea, :open_sea) }
+// The same sea in another water is another game.
+pub fn Saved.is_in(self, sea: Sea, water: Water) -> Bool { @sea == sea and @water == water }
+
+pub data Link { sea: Sea, water: Water }
+
+// The game to open with. A link comes before a game that was saved in another sea or water.
+pub fn opening_game(saved: Saved, linked: Link?) -> Game? {
+  claim (result is none) == (linked is none and saved.sea is none)
+  claim if result is some(game) {
+    if linked is some(link) {
+      game.sea == link.sea and game.water == link.water
+    } else {
+      game.sea == saved.sea and game.water == saved.water
+    }
+  }
+
+  // Saved steps are never played in any water but their own.
+  claim if result is some(game) and game.water != saved.water { game.steps.is_empty() }
+
+  if linked is some(link) and not saved.is_in(link.sea, link.water) {
+    return Game(link.sea, link.water)
+  }
+
+  replay(try saved.sea, saved.water, saved.steps)
 }

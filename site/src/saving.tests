@@ -1,6 +1,6 @@
 import test_tabs { BrowserTab, css, open_blank_tab, wait }
 import ./calf/tree { Tree }
-import ./driving { dice, keep, open_game, open_sea, push, send, text_of }
+import ./driving { dice, keep, open_game, open_sea, open_water, push, send, text_of }
 import ./rules/samples { played_out, taught_carefully }
 import ./rules/sea { hunt_in }
 
@@ -79,7 +79,7 @@ fn open_link_over_saved_game() -> BrowserTab {
 
 test "a player who keeps the saved game makes no move, and can go back to it" {
   tab = open_link_over_saved_game()
-  expect tab.has_text(css("#other-game"), "one under way in sea 3.")
+  expect tab.has_text(css("#other-game"), "one under way in sea 3 in the Open Sea.")
   send(tab)
   tab.click("Keep it")
   expect text_of(tab, "#score") == "0 fish in all" and tab.count(css(".node")) == 0
@@ -144,7 +144,7 @@ test "a finished game makes room without a question" {
   tab = open_game(played_out(taught_carefully(3)))
   tab.visit("/?sea=1")
   send(tab)
-  expect tab.stored(:local, "game") == `{"sea":1,"steps":[{"choose":"send"}]}`
+  expect tab.stored(:local, "game") == `{"sea":1,"water":"open_sea","steps":[{"choose":"send"}]}`
 }
 
 test "a saved choice that couldn't have been made is no lesson" {
@@ -332,4 +332,71 @@ test "a game that was saved with another tree can be given up for a new one" {
   push(tab, "Start over")
   tab.reload()
   expect text_of(tab, "#caption") == "Your hunt 1 of 10"
+}
+
+test "a link names its water, and any other means the Open Sea" {
+  tab = open_sea(1)
+  for (query, name) in [
+    ("water=glacier", "The Glacier"),
+    ("water=reef", "The Reef"),
+    ("water=crossing", "The Crossing"),
+    ("water=lava", "The Open Sea"),
+    ("water=", "The Open Sea"),
+    ("", "The Open Sea"),
+  ] {
+    tab.visit("/?sea=3&{query}")
+    expect text_of(tab, "#water, .sea") == "{name} | Sea 3" and dice(tab) == "6 2 6 5 4 5"
+  }
+}
+
+test "without a valid sea the water is ignored, and an old save opens in the Open Sea" {
+  address = each("/?water=reef", "/?sea=0&water=reef")
+  tab = open_blank_tab()
+  tab.visit(address)
+  expect text_of(tab, "#water") == "The Open Sea"
+  tab.store(:local, "game", `{"sea":3,"steps":[{"choose":{"keep":6}}]}`)
+  tab.visit(address)
+  expect text_of(tab, "#water, .sea") == "The Open Sea | Sea 3" and dice(tab) == "6 1 6 1 6 5"
+}
+
+test "the same sea in another water is another game, in another tab too" {
+  set_time_limit(120s)
+  first = open_water(3, :reef)
+  keep(first, 6)
+  second = open_sea(3)
+  expect dice(second) == "6 2 6 5 4 5"
+  expect second.has_text(
+    css("#other-game"),
+    "isn't saved, because you have one under way in sea 3 in the Reef.",
+  )
+  keep(first, 1)
+  expect dice(second) == "6 2 6 5 4 5" and text_of(second, "#water") == "The Open Sea"
+
+  keep(second, 6)
+  expect second.is_visible("Replace your saved game?")
+  second.click("Keep it")
+  second.visit("/")
+  expect text_of(second, "#water") == "The Reef" and dice(second) == "4 1 4 1 6 6"
+  expect dice(first) == "4 1 4 1 6 6"
+}
+
+test "two tabs in one sea and one water play one game" {
+  (first, second) = (open_water(3, :reef), open_water(3, :reef))
+  keep(first, 6)
+  expect second.is_visible("Send three 6s for 0 fish") and text_of(second, "#water") == "The Reef"
+}
+
+test "going back to the saved game goes back to its water" {
+  tab = open_game(replay(3, :glacier, [:choose(:keep(6))]))
+  tab.visit("/?sea=3&water=reef")
+  tab.click("Go back to it")
+  expect text_of(tab, "#water") == "The Glacier" and tab.is_visible("Send three 6s for 6 fish")
+}
+
+test "the same steps in another water can't replace a saved game, or give it up" {
+  in_reef = Saved.of(replay(3, :reef, [:choose(:keep(6))]))
+  further = replay(3, each(:open_sea, :glacier, :crossing), [:choose(:keep(6)), :choose(:send)])
+  var saved = copy in_reef
+  expect saved.record(further, each(none, Saved.of(further))) fails InTheWay {}
+  expect saved == in_reef
 }

@@ -7,13 +7,14 @@ import ./calf/tree { Decision }
 import ./rules/dice { Face, Wave, wave_of }
 import ./rules/game { Game, Step, replay }
 import ./rules/sea { Sea, sea_count }
-import ./saving { InTheWay, Saved, opening_game }
+import ./rules/water { Water }
+import ./saving { InTheWay, Link, Saved, opening_game }
 import ./scene/stage { Stage }
 import ./sound
 
 live saved = storage.slot("game", Saved {}, on.outside_change: follow_other_tab())
 
-pub var game = opening_game(@saved.value, linked_sea()) else Game(random_sea(), :open_sea)
+pub var game = opening_game(@saved.value, link()) else Game(random_sea(), :open_sea)
 
 // This game was already over when the page loaded.
 pub var was_finished_earlier = @game.phase == :finished
@@ -62,7 +63,10 @@ fn current_decision() -> Decision? {
 
 fn random_sea() -> Sea { 1 + Random.below(sea_count) }
 
-fn linked_sea() -> Sea? { Sea.of(try (try router.query("sea")).to_int()) }
+fn link() -> Link? {
+  sea = try Sea.of(try (try router.query("sea")).to_int())
+  Link { sea, water: Water.from_name(router.query("water") else "") else :open_sea }
+}
 
 pub fn pick(face: Face) {
   if @is_players_turn and @game.hunt.now.dice.has(face) { @picked = face }
@@ -123,7 +127,9 @@ fn save(given_up: Saved? = none) {
 }
 
 fn follow_other_tab() {
-  if @saved.value.sea == @game.sea { open(replay(@game.sea, @game.water, @saved.value.steps)) }
+  if @saved.value.is_in(@game.sea, @game.water) {
+    open(replay(@game.sea, @game.water, @saved.value.steps))
+  }
 }
 
 fn open(take game: Game) {

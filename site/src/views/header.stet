@@ -23,7 +23,10 @@ pub view Header() {
   }
 
   <header>
-    <h1>"Teach the Calf to Roll"</h1>
+    <div class="title">
+      <h1>"Teach the Calf to Roll"</h1>
+      <b id="water">"The {session.game.water.title}"</b>
+    </div>
     <span class="sea wide-only">"Sea {session.game.sea}"</span>
     <button
       class="ghost"
@@ -38,9 +41,9 @@ pub view Header() {
     <button class="ghost" aria-label="New game" on.click={start_over()}>
       <Icon name={icons.rotate_ccw}/> <span class="wide-only">"New game"</span>
     </button>
-    if session.other_game?.sea is some(sea) {
+    if session.other_game is some(other) and other.sea is some(sea) {
       <p id="other-game">
-        "This game isn't saved, because you have one under way in sea {sea}."
+        "This game isn't saved, because you have one under way in sea {sea} in the {other.water.title}."
         <button on.click={go_back()}>"Go back to it"</button>
       </p>
     }
