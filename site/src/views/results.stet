@@ -1,15 +1,14 @@
 // The end of a game: the score, and a report on the teaching.
 import browser
 import icons { Icon }
-import storage
 import widgets/toasts
+import ../best
 import ../calf/report { Rank, catch_alone, practice_floes, rank_for, skill }
 import ../calf/tree { Tree }
 import ../rules/game { Game, hunts_per_half }
 import ../session
 
 pub view Results(game: Game, tree: Tree) {
-  live best = storage.slot("best", 0, shows_notice: false)
   live average = skill(tree, game.water)
   live rank = rank_for(@average, game.water)
 
@@ -23,16 +22,15 @@ pub view Results(game: Game, tree: Tree) {
 
   task record_score {
     // That game was counted when it ended, perhaps with another tree and another score.
-    if session.was_finished_earlier and @best.found is not none { return }
-    score = game.score()
-    @best.change(it => it = max(it, score))
+    if session.was_finished_earlier and best.score_in(game.water) is not none { return }
+    best.record(game.water, game.score())
   }
 
   <div class="results" tabindex="-1" autofocus>
     <h2>
       "Together you caught " <b>"{game.score()} fish"</b> ". "
-      if @best.value > game.score() {
-        <small>"Your best is {@best.value}."</small>
+      if best.score_in(game.water) is some(most) and most > game.score() {
+        <small>"Your best is {most}."</small>
       } else {
         <small>"Your best yet!"</small>
       }
@@ -61,8 +59,10 @@ pub view Results(game: Game, tree: Tree) {
 }
 
 fn copy_challenge(game: Game, rank: Rank) {
-  link = "{window.location.origin}/?sea={game.sea}"
-  boast = "My calf ({rank.title}) and I caught {game.score()} fish. Try the same dice: {link}"
+  water = if game.water == :open_sea { "" } else { "&water={game.water.name}" }
+  link = "{window.location.origin}/?sea={game.sea}{water}"
+  boast = "My calf ({rank.title}) and I caught {game.score()} fish in the {game.water.title}."
+    + " Try the same dice: {link}"
   if await Clipboard.write(boast) {
     toasts.show("Copied your score, and a link to this sea.", kind: :success)
   } else {

@@ -1,7 +1,11 @@
 import json
 import test_tabs { BrowserTab, css, wait }
 import ../driving { keep, open_game, open_sea, push, send, text_of }
-import ../rules/samples { played_out, taught_at_random, taught_by_whim, taught_carefully }
+import ../rules/samples {
+  played_out, taught_at_random, taught_by_whim, taught_carefully, taught_in_the_crossing,
+  taught_to_send,
+}
+import ../rules/water { Water }
 import ../saving { Saved }
 
 with test_tabs
@@ -67,6 +71,33 @@ test "opening a finished game leaves the best score as it was, even if its calf 
   expect tab.stored(:local, "best") == "{played_out(taught_carefully(14)).score()}"
 }
 
+// In the order of the waters.
+const best_keys = ["best", "best-glacier", "best-reef", "best-crossing"]
+
+test "a game changes the best score of its own water, and of no other" {
+  set_time_limit(120s)
+  (water, bests) = each(
+    (Water.open_sea, "42 2 3 4"),
+    (Water.glacier, "1 42 3 4"),
+    (Water.reef, "1 2 21 4"),
+    (Water.crossing, "1 2 3 37"),
+  )
+  tab = open_game(taught_to_send(1, water))
+  for i, key in best_keys { tab.store(:local, key, "{i + 1}") }
+  tab.click("Skip to end")
+  expect best_keys.map(key => tab.stored(:local, key) else "").join(" ") == bests
+}
+
+test "a finished game is compared with its own water's best, and opening it doesn't raise that" {
+  tab = open_game(played_out(taught_to_send(1, :reef)))
+  tab.store(:local, "best", "90")
+  tab.store(:local, "best-reef", "10")
+  tab.reload()
+  expect text_of(tab, ".results h2 b") == "21 fish" and tab.stored(:local, "best-reef") == "10"
+  tab.store(:local, "best-reef", "30")
+  expect text_of(tab, ".results h2 small") == "Your best is 30."
+}
+
 fn bottom_of(tab: BrowserTab, selector: Str) -> F64 {
   box = tab.bounding_box(css(selector))
   box.y + box.height
@@ -94,6 +125,40 @@ test "a challenge has the score and a link to the same sea" {
   wait(1s)
   tab.click("Challenge a friend")
   copied = tab.copied() else ""
-  expect copied.starts_with("My calf (Wave maker) and I caught 91 fish.")
+  expect copied.starts_with("My calf (Wave maker) and I caught 91 fish in the Open Sea.")
     and copied.ends_with("/?sea=3")
+}
+
+fn catches(tab: BrowserTab, half: Str) -> Text {
+  tab.texts(css("{half} .slot")).map(slot => Text(slot.cut('/').0)).join(" ")
+}
+
+test "a calf in the Crossing learns to ask about the reef, and is reported and shared there" {
+  tab = open_game(taught_in_the_crossing())
+  expect catches(tab, ".player") == "12 0 8 14 7 7 14 1 5 0"
+  expect tab.texts(css(".node")) == [
+    "Are 4+ fish in reach?",
+    "yes Send the wave",
+    "no Is there a reef?",
+    "yes Keep 3s, or the nearest",
+    "no Keep the highest number",
+  ]
+  expect text_of(tab, ".legend li") == "24 choices fit | 0 exceptions | 2 of 4 questions used"
+
+  tab.click("Skip to end")
+  expect catches(tab, ".calf") == "6 6 5 0 13 10 0 13 6 0"
+  expect text_of(tab, ".results h2 b") == "127 fish"
+
+  // Every choice fits, so on the player's floes the calf would have made the same ones.
+  expect text_of(tab, "#report")
+    == "With your floes and dice, the calf would have caught 68 to your 68."
+      + " Over 1,000 practice floes, it averages 39 fish in ten hunts."
+  expect text_of(tab, ".ranks small") == "0+ | 22+ | 33+ | 38+ | 42+"
+  expect text_of(tab, ".ranks [aria-current=true] b") == "Floe tipper"
+
+  wait(1s)
+  tab.click("Challenge a friend")
+  copied = tab.copied() else ""
+  expect copied.starts_with("My calf (Floe tipper) and I caught 127 fish in the Crossing.")
+  expect copied.ends_with("/?sea=9&water=crossing")
 }
