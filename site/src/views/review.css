@@ -1,4 +1,5 @@
 h2 { outline: none }
+.twist { color: var(--faint) }
 .summary em { color: var(--peach) }
 
 .moves { display: grid; gap: 6px; margin: 12px 0; padding: 0; list-style: none }

@@ -43,6 +43,7 @@ view HuntReview(game: Game, hunter: Hunter, index: Int) {
   hunt = hunts.get(index) else return
 
   <Title text={words.hunt_name(hunter, index + 1)}/>
+  if words.floe_twist(hunt.now.floe) is some(twist) { <p class="twist">{twist}</p> }
 
   // There's no tree yet if the first hunt opened with six alike.
   if game.tree is some(tree) {
@@ -85,7 +86,7 @@ view MoveRow(move: Move, tree: Tree, hunter: Hunter) {
     <p>
       <b>{words.deed(move)}</b>
       <small>
-        "{now.fish_in_reach()} of {now.floe.fish()} fish in reach, {now.floe.ice.name} ice"
+        "{now.fish_in_reach()} of {now.floe.fish()} fish in reach, {words.floe_name(now.floe)}"
       </small>
     </p>
     if hunter == :calf {

@@ -1,6 +1,7 @@
 import test_tabs { css, wait }
-import ../driving { keep, open_game, open_sea, push, send, text_of }
-import ../rules/samples { taught_by_whim, taught_carefully }
+import ../driving { keep, open_game, open_sea, open_water, push, send, text_of }
+import ../rules/samples { taught_by_whim, taught_carefully, taught_in_the_crossing }
+import ../rules/water { Water }
 
 with test_tabs
 
@@ -98,4 +99,25 @@ test "a rule that's open closes when another tab teaches the calf more" {
   expect first.count(css(".moves")) == 1
   send(second)
   expect first.count(css(".moves")) == 0
+}
+
+test "a look back names a glacier or a reef" {
+  tab = open_game(taught_in_the_crossing())
+  for (hunt, twist, ice) in [
+    (1, "At a glacier, whose ice never tips.", "in reach, glacier ice"),
+    (2, "At a reef, where a wave taller than 16 breaks.", " ice at a reef"),
+  ] {
+    tab.click(css(".player li:nth-child({hunt}) button"))
+    expect text_of(tab, ".twist") == twist
+    expect tab.texts(css(".moves small")).map(row => row.ends_with(ice)) == [true, true]
+    tab.click("Close")
+  }
+}
+
+test "it names one even if the hunt had no choice in it, and neither in the Open Sea" {
+  (water, twist) =
+    each((Water.glacier, "At a glacier, whose ice never tips."), (Water.open_sea, ""))
+  tab = open_water(1064, water)
+  tab.click(css("button.slot"))
+  expect text_of(tab, ".twist") == twist and tab.count(css(".moves li")) == 0
 }

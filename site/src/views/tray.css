@@ -31,6 +31,7 @@
 .rolls .used { opacity: 0.25; text-decoration: line-through }
 
 #news { margin: 0; text-align: center; text-wrap: balance }
+#news b { color: var(--risk) }
 
 #roll.risky { background: var(--risk); color: var(--night) }
 #send.catches { background: var(--gold); border-color: var(--gold); color: var(--night) }

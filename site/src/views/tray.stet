@@ -16,7 +16,14 @@ pub view Tray() {
       <DiceRow hunt={@hunt}/>
       <Rolls hunt={@hunt}/>
     </div>
-    <p id="news" role="status">{news(@hunt)}</p>
+    <p id="news" role="status">
+      if not @hunt.is_over()
+          and session.held is some(wave)
+          and words.reef_warning(@hunt.now.floe, wave) is some(warning) {
+        <b>"{warning} "</b>
+      }
+      {news(@hunt)}
+    </p>
     <div class="buttons">
       if session.game.phase == :teaching { <PlayerButtons hunt={@hunt}/> } else { <CalfButtons/> }
     </div>

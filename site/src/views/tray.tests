@@ -1,5 +1,5 @@
 import test_tabs { BrowserTab, css }
-import ../driving { keep, open_game, open_sea, push, send, text_of }
+import ../driving { dice, keep, open_game, open_sea, open_water, push, send, text_of }
 import ../rules/game { replay }
 import ../rules/hunt { Choice }
 import ../rules/samples { taught_at_random, taught_carefully }
@@ -68,4 +68,55 @@ test "it isn't said of the calf's pick, since there's no Send to press" {
     != Choice.keep(game.hunt.now.best_wave().face)
   tab = open_game(game)
   expect tab.has_text(css("#news"), "Keeping") and not tab.has_text(css("#news"), best_wave_note)
+}
+
+test "four 4s just get over a reef, and tip thin ice" {
+  tab = open_water(28, :reef)
+  tab.press("4")
+  expect text_of(tab, "#news") == "Keeping three 4s: a 42% chance of another. A miss is safe."
+  keep(tab, 4)
+  expect text_of(tab, "#news b") == "One more 4 would break on the reef."
+  push(tab, "Send four 4s for 9 fish")
+  expect text_of(tab, "#news") == "The floe tips over! All 9 fish slide off."
+}
+
+test "a hunt's ending tells a broken wave from a low one" {
+  tab = open_water(1, :reef)
+  expect dice(tab) == "6 4 6 6 6 5"
+  push(tab, "Send four 6s for 0 fish")
+  expect text_of(tab, "#news") == "A wave of 24 broke on the reef, and caught nothing."
+  tab.visit("/?sea=33&water=reef")
+  send(tab)
+  push(tab, "Replace it")
+  expect text_of(tab, "#news") == "A wave of 6 is too low to reach any fish."
+}
+
+test "the page warns that one more match would break, and then that the set is too tall" {
+  tab = open_water(33, :reef)
+  expect dice(tab) == "1 3 1 5 3 6"
+  keep(tab, 6)
+  expect dice(tab) == "6 4 2 1 5 6"
+  expect text_of(tab, "#news")
+    == "One more 6 would break on the reef."
+      + " Keeping two 6s: a 52% chance of another. A miss loses the whole floe."
+  push(tab, "Risk the other 4")
+  expect dice(tab) == "6 4 6 2 4 6" and tab.is_visible("1 roll left")
+  expect text_of(tab, "#news b") == "At 18, three 6s are too tall for the reef."
+  expect tab.is_visible("Send two 4s for 2 fish")
+  tab.press("4")
+  expect tab.count(css("#news b")) == 0
+}
+
+test "there's no such warning without a reef" {
+  tab = open_water(3, each(:open_sea, :glacier, :crossing))
+  keep(tab, 6)
+  expect text_of(tab, "#news")
+    == "Keeping three 6s: a 42% chance of another. A miss loses the whole floe."
+}
+
+test "the page warns about the calf's set too" {
+  var game = taught_carefully(3, water: :reef)
+  while game.hunt_number() < 2 { expect game.apply(:let_calf_choose) or game.apply(:swim_on) }
+  expect text_of(open_game(game), "#news")
+    == "One more 5 would break on the reef. Keeping three 5s: a 42% chance of another. A miss is safe."
 }

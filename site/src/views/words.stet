@@ -2,6 +2,7 @@
 import ../calf/habit { Habit }
 import ../calf/tree { Answer }
 import ../rules/dice { Wave, dice_count, wave_of }
+import ../rules/floe { Floe, reef_limit }
 import ../rules/game { Hunter }
 import ../rules/hunt { Choice, Hunt, Move, Situation, max_rerolls }
 
@@ -25,11 +26,27 @@ pub fn prospects(now: Situation, wave: Wave) -> Text {
   if now.is_safe() { "{keeping} A miss is safe." } else { "{keeping} A miss loses the whole floe." }
 }
 
+// What a reef means for the set that's about to be kept.
+pub fn reef_warning(floe: Floe, wave: Wave) -> Text? {
+  if floe.breaks(wave) { return "At {wave.height()}, {set_name(wave)} are too tall for the reef." }
+  if floe.breaks(wave.grown()) { "One more {wave.face} would break on the reef." } else { none }
+}
+
+// Such as "thin ice", "glacier ice" or "thick ice at a reef".
+pub fn floe_name(floe: Floe) -> Text { "{floe.ice.name} ice{if floe.has_reef { " at a reef" } else { "" }}" }
+
+pub fn floe_twist(floe: Floe) -> Text? {
+  if floe.has_reef { return "At a reef, where a wave taller than {reef_limit} breaks." }
+  if floe.ice == :glacier { "At a glacier, whose ice never tips." } else { none }
+}
+
 pub fn ending(hunt: Hunt) -> Text {
   floe = hunt.now.floe
   match hunt.outcome {
     none => ""
     some(:collapsed(wave)) => "No new {wave.face}. The wave collapses, and the fish get away."
+    some(:sent(wave)) if floe.breaks(wave) =>
+      "{why_it_went(hunt)}A wave of {wave.height()} broke on the reef, and caught nothing."
     some(:sent(wave)) if floe.is_tipped_by(wave) =>
       "{why_it_went(hunt)}The floe tips over! All {floe.fish()} fish slide off."
     some(:sent(wave)) if hunt.caught() == 0 =>
