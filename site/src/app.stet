@@ -11,6 +11,7 @@ import ./views/results { Results }
 import ./views/review { Review }
 import ./views/scorecard { Scorecard }
 import ./views/tray { Tray }
+import ./views/waters { Waters }
 import ./views/words
 
 with Lettering = CanvasLettering {}
@@ -33,6 +34,7 @@ view Page() {
     <Mind/>
     <Scorecard game={session.game}/>
     <Review game={session.game}/>
+    <Waters/>
     <dialog.ConfirmDialog/>
     <toasts.ToastList/>
   </main>

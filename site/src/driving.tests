@@ -46,6 +46,14 @@ pub fn keep(tab: BrowserTab, face: Int) {
 
 pub fn send(tab: BrowserTab) { push(tab, css("#send")) }
 
+// Picks a water from the ones that are on offer.
+pub fn choose(tab: BrowserTab, water: Water) { tab.click(css(".waters .{water.name}")) }
+
+pub fn new_game(tab: BrowserTab, water: Water) {
+  tab.click("New game")
+  choose(tab, water)
+}
+
 pub fn text_of(tab: BrowserTab, selector: Str) -> Text { tab.texts(css(selector)).join(" | ") }
 
 // The color at a point of the drawing, which is 800 wide.

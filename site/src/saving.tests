@@ -1,6 +1,6 @@
 import test_tabs { BrowserTab, css, open_blank_tab, wait }
 import ./calf/tree { Tree }
-import ./driving { dice, keep, open_game, open_sea, open_water, push, send, text_of }
+import ./driving { dice, keep, new_game, open_game, open_sea, open_water, push, send, text_of }
 import ./rules/samples { played_out, taught_carefully }
 import ./rules/sea { hunt_in }
 
@@ -28,7 +28,7 @@ test "a new game in a linked sea doesn't lose the saved game" {
   tab = open_sea(3)
   keep(tab, 6)
   tab.visit("/?sea=1")
-  tab.click("New game")
+  new_game(tab, :open_sea)
   tab.visit("/")
   expect dice(tab) == "6 1 6 1 6 5"
 }
@@ -60,6 +60,8 @@ test "no control saves over a game from another tab unasked, whether or not this
   for control in ["6", "r", "s", "n", "p", "Skip to end", "New game", "s"] {
     if control.size == 1 {
       tab.press(control)
+    } else if control == "New game" {
+      new_game(tab, :reef)
     } else if tab.is_visible(control) {
       tab.click(control)
     }
@@ -117,7 +119,7 @@ test "a yes gives up only the game that was asked about" {
   tab.store(:local, "game", third)
   push(tab, "Replace it")
   expect tab.stored(:local, "game") == third
-  tab.click("New game")
+  new_game(tab, :open_sea)
   push(tab, "Start over")
   expect tab.stored(:local, "game") == third
 }
@@ -182,10 +184,10 @@ test "the game goes on when nothing can be saved" {
 test "a new game asks first, and then brings a new calf that outlasts a reload" {
   tab = open_sea(3)
   keep(tab, 6)
-  tab.click("New game")
+  new_game(tab, :open_sea)
   tab.click("Keep playing")
   expect tab.count(css(".node")) == 1
-  tab.click("New game")
+  new_game(tab, :open_sea)
   push(tab, "Start over")
   fresh = dice(tab)
   expect tab.count(css(".node")) == 0 and tab.is_disabled("Roll the others")
@@ -328,7 +330,7 @@ test "a game that was saved with another tree can be given up for a new one" {
   tab.store(:local, "game", json.encode(saved_with(:rule(:send), taught_carefully(3), 5)))
   tab.visit("/")
   expect text_of(tab, "#caption") == "The calf's hunt 3 of 10"
-  tab.click("New game")
+  new_game(tab, :open_sea)
   push(tab, "Start over")
   tab.reload()
   expect text_of(tab, "#caption") == "Your hunt 1 of 10"

@@ -145,20 +145,20 @@ fn leave_for(take game: Game) {
   router.replace("/")
 }
 
-pub action start_over() {
+pub action start_over(water: Water) {
   skip if running
 
   left = Saved.of(@game)
   if left.is_under_way() {
     is_sure = await dialog.confirm(
       "Leave this game?",
-      detail: "You'll start again in a new sea, with a calf that knows nothing.",
+      detail: "You'll start again in the {water.title}, with a calf that knows nothing.",
       accept: "Start over",
       decline: "Keep playing",
     )
     if not is_sure { return }
   }
 
-  leave_for(Game(random_sea(), :open_sea))
+  leave_for(Game(random_sea(), water))
   save(given_up: if left.is_under_way() { left } else { none })
 }

@@ -3,6 +3,7 @@ import ../playback
 import ../session
 import ../sound
 import ./help { Help }
+import ./waters
 
 pub view Header() {
   var shows_help = false
@@ -10,11 +11,6 @@ pub view Header() {
   fn show_help() {
     playback.pause()
     @shows_help = true
-  }
-
-  fn start_over() {
-    playback.pause()
-    session.start_over()
   }
 
   fn go_back() {
@@ -38,7 +34,7 @@ pub view Header() {
     <button class="ghost" aria-label="How to play" on.click={show_help()}>
       <Icon name={icons.book_open}/> <span class="wide-only">"How to play"</span>
     </button>
-    <button class="ghost" aria-label="New game" on.click={start_over()}>
+    <button class="ghost" aria-label="New game" on.click={waters.offer()}>
       <Icon name={icons.rotate_ccw}/> <span class="wide-only">"New game"</span>
     </button>
     if session.other_game is some(other) and other.sea is some(sea) {

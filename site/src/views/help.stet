@@ -3,7 +3,9 @@ import widgets/shortcuts
 import ../calf/learning { max_questions }
 import ../calf/question { Question }
 import ../keys
+import ../rules/water { Water }
 import ./die { Die }
+import ./words
 
 pub view Help(on.close) {
   <dialog.Dialog aria-label="How to play" on.close={on.close()}>
@@ -30,6 +32,14 @@ pub view Help(on.close) {
         " or you catch nothing. To stop, send your best wave."
       </li>
     </ul>
+    <h2>"The four waters"</h2>
+    <ul id="twists">
+      for water in Water.all { <li><b>"The {water.title}."</b> " {words.twist(water)}"</li> }
+    </ul>
+    <p>
+      "A set is every die that shows its number, so at a reef it can grow too tall. Then it tips"
+      " nothing, but the hunt goes on, and you can switch numbers. New game offers each water."
+    </p>
     <h2>"How the calf learns"</h2>
     <p>
       "Every roll and every send is a lesson. The calf sees what you chose, and not whether it paid"

@@ -7,6 +7,7 @@ import ../calf/report { Rank, catch_alone, practice_floes, rank_for, skill }
 import ../calf/tree { Tree }
 import ../rules/game { Game, hunts_per_half }
 import ../session
+import ./waters
 
 pub view Results(game: Game, tree: Tree) {
   live average = skill(tree, game.water)
@@ -48,7 +49,7 @@ pub view Results(game: Game, tree: Tree) {
       }
     </ol>
     <div class="buttons">
-      <button class="primary" disabled={not @is_ready} on.click={session.start_over()}>
+      <button class="primary" disabled={not @is_ready} on.click={waters.offer()}>
         "Teach a new calf"
       </button>
       <button disabled={not @is_ready} on.click={await copy_challenge(game, @rank)}>

@@ -1,6 +1,6 @@
 import json
 import test_tabs { BrowserTab, css, wait }
-import ../driving { keep, open_game, open_sea, push, send, text_of }
+import ../driving { choose, keep, open_game, open_sea, push, send, text_of }
 import ../rules/samples {
   played_out, taught_at_random, taught_by_whim, taught_carefully, taught_in_the_crossing,
   taught_to_send,
@@ -31,6 +31,7 @@ test "a whole game is taught by hand, played out by the calf, and reported" {
   expect text_of(tab, ".ranks [aria-current=true]") == "Wave maker 44+"
   expect text_of(tab, "#speech b") == "I caught 45 fish by myself!"
   tab.click("Teach a new calf")
+  choose(tab, :open_sea)
   expect text_of(tab, "#caption") == "Your hunt 1 of 10"
     and text_of(tab, "#score") == "0 fish in all"
 }

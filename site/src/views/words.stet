@@ -5,11 +5,21 @@ import ../rules/dice { Wave, dice_count, wave_of }
 import ../rules/floe { Floe, reef_limit }
 import ../rules/game { Hunter }
 import ../rules/hunt { Choice, Hunt, Move, Situation, max_rerolls }
+import ../rules/water { Water }
 
 const numbers = ["no", "one", "two", "three", "four", "five", "six"]
 
 pub fn hunt_name(hunter: Hunter, number: Int) -> Text {
   if hunter == :player { "Your hunt {number}" } else { "The calf's hunt {number}" }
+}
+
+pub fn twist(water: Water) -> Text {
+  match water {
+    :open_sea => "Tall waves reach the fish, and enough alike tip the ice."
+    :glacier => "Its ice never tips, so only height counts."
+    :reef => "A wave taller than {reef_limit} breaks, and catches nothing."
+    :crossing => "Glacier and Reef floes take turns, Glacier first."
+  }
 }
 
 // Such as "three 5s" or "one 6".
@@ -28,15 +38,23 @@ pub fn prospects(now: Situation, wave: Wave) -> Text {
 
 // What a reef means for the set that's about to be kept.
 pub fn reef_warning(floe: Floe, wave: Wave) -> Text? {
-  if floe.breaks(wave) { return "At {wave.height()}, {set_name(wave)} are too tall for the reef." }
+  if floe.breaks(wave) {
+    return "At {wave.height()}, {set_name(wave)} are too tall for the reef."
+  }
+
   if floe.breaks(wave.grown()) { "One more {wave.face} would break on the reef." } else { none }
 }
 
 // Such as "thin ice", "glacier ice" or "thick ice at a reef".
-pub fn floe_name(floe: Floe) -> Text { "{floe.ice.name} ice{if floe.has_reef { " at a reef" } else { "" }}" }
+pub fn floe_name(floe: Floe) -> Text {
+  "{floe.ice.name} ice{if floe.has_reef { " at a reef" } else { "" }}"
+}
 
 pub fn floe_twist(floe: Floe) -> Text? {
-  if floe.has_reef { return "At a reef, where a wave taller than {reef_limit} breaks." }
+  if floe.has_reef {
+    return "At a reef, where a wave taller than {reef_limit} breaks."
+  }
+
   if floe.ice == :glacier { "At a glacier, whose ice never tips." } else { none }
 }
 
