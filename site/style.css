@@ -46,7 +46,7 @@ canvas { display: block; width: 100%; height: auto }
 }
 
 .game > header { grid-column: 1 / -1; display: flex; flex-wrap: wrap; gap: 4px 8px; align-items: center }
-.title { flex: 1; display: flex; gap: 0 16px; align-items: baseline; justify-content: space-between }
+.title { flex: 1; display: flex; gap: 0 16px; align-items: center; justify-content: space-between }
 #water { color: var(--wave); white-space: nowrap }
 h1 { margin: 0; font-size: 1.7rem; letter-spacing: 0 }
 .sea { margin-right: 8px; color: var(--faint) }
@@ -82,7 +82,7 @@ dialog h2 { font-size: 1.5rem; letter-spacing: 0 }
 
 @media (max-width: 600px) {
   .game > header { gap: 0 }
-  .title { flex-direction: column; line-height: 1.2 }
+  .title { flex-direction: column; align-items: start; line-height: 1.2 }
   .game > header button { padding-inline: 9px }
   .buttons > button { flex-grow: 1 }
 }

@@ -1,5 +1,5 @@
 import test_tabs { BrowserTab, css, open_tab, wait }
-import ./driving { dice, keep, open_game, open_sea, paint_at, push, send, text_of }
+import ./driving { dice, keep, open_game, open_sea, open_water, paint_at, push, send, text_of }
 import ./rules/samples { played_out, taught_at_random, taught_carefully }
 
 with test_tabs
@@ -84,6 +84,38 @@ test "the picture gilds the fish in reach, and the wave takes just those" {
   send(tab)
   wait(5s)
   expect fish_colors(tab) == ["gone", "gone", "gray"]
+}
+
+test "at a reef, a wave that's too tall is red and gilds no fish, and leaves only foam" {
+  tab = open_water(3, :reef)
+  wait(2s)
+  (red, _, blue) = paint_at(tab, 280.0, 200.0)
+  expect fish_colors(tab) == ["gold", "gray", "gray"] and blue > red
+
+  // The limit's line is as high as a wave of 16.
+  expect paint_at(tab, 200.0, 142.0) == (194, 47, 69)
+  keep(tab, 6)
+  wait(2s)
+  (tall_red, _, tall_blue) = paint_at(tab, 280.0, 165.0)
+  expect fish_colors(tab) == ["gray", "gray", "gray"] and tall_red > tall_blue + 60
+  send(tab)
+  wait(5s)
+  expect fish_colors(tab) == ["gray", "gray", "gray"]
+    and paint_at(tab, 370.0, 262.0) == (255, 255, 255)
+}
+
+test "the Crossing shows a glacier's wall and then a reef's coral, and describes each" {
+  snow = (242, 250, 255)
+  coral = (255, 111, 125)
+  tab = open_water(3, :crossing)
+  wait(2s)
+  expect paint_at(tab, 780.0, 8.0) == snow and paint_at(tab, 412.0, 250.0) != coral
+  expect tab.name_of(css("canvas")).ends_with("at height 22. Glacier ice never tips.")
+  send(tab)
+  push(tab, "Next floe")
+  wait(3s)
+  expect paint_at(tab, 780.0, 8.0) != snow and paint_at(tab, 412.0, 250.0) == coral
+  expect tab.name_of(css("canvas")).ends_with("A wave taller than 16 breaks on its reef.")
 }
 
 test "a full tree fits a phone, and owns up to its exceptions" {

@@ -12,11 +12,26 @@ const half_width = 1.5 * ledge_width
 const fish_body = "M15 0C10-8-2-9-9-2L-16-7-14 0-16 7-9 2C-2 9 10 8 15 0Z"
 const fish_belly = "M14 1C9 8-2 8-8 2Z"
 
+// A glacier's wall rises behind its ledges, and runs on out of the picture.
+const wall =
+  "M-150 0L-146-104-118-138-92-128-64-190-30-204-4-192 30-246 74-256 104-246 140-274H210V0Z"
+
+const wall_snow =
+  "M-146-104L-118-138-92-128-64-190-30-204-4-192 30-246 74-256 104-246 140-274H210V-254"
+    + "L150-256 108-232 72-242 38-230 2-176-30-188-56-176-86-112-114-122Z"
+
+const crevasses = "M-92-114L-84-40-100-76ZM-2-178L6-90-14-140ZM-52-170L-46-110-60-140Z"
+  + "M44-226L46-150 32-190ZM176-250L186-40 164-150Z"
+
+const deep_crevasses =
+  "M-120 44L-104 150-132 110ZM-30 52L-12 150-44 150ZM66 42L84 130 54 96ZM150 48L170 150H138Z"
+
 fn floe_pose(motion: Motion) -> Pose {
+  if motion.stage.floe.ice == :glacier { return Pose { x: floe_x + motion.drift(), y: waterline } }
   hit = motion.since_crest_passed(floe_x - half_width)
   force = if motion.stage.floe.is_tipped_by(motion.stage.wave) { 0.85 } else { 0.1 }
   Pose {
-    x: floe_x + 420.0 * motion.distance(),
+    x: floe_x + motion.drift(),
     y: waterline,
     angle: 0.005 * motion.time.sin() + force * (hit * 3.2).sin() * (-1.6 * hit).exp(),
   }
@@ -29,6 +44,7 @@ fn top_of(ledge: Ledge) -> F64 { -rise(F64(ledge.height)) }
 pub fn draw_floe(pen: Pen, motion: Motion) {
   posed(pen, floe_pose(motion), () => {
     draw_keel(pen, motion.stage.floe)
+    if motion.stage.floe.ice == :glacier { draw_glacier(pen) }
     for index, ledge in reverse motion.stage.floe.ledges {
       if motion.stage.outcome is none { draw_guide(pen, index, ledge) }
       posed(pen, Pose { x: left_edge(index), y: top_of(ledge) }, () => draw_ledge(pen, ledge))
@@ -39,10 +55,19 @@ pub fn draw_floe(pen: Pen, motion: Motion) {
 fn draw_keel(pen: Pen, floe: Floe) {
   keel = match floe.ice {
     :thin => "M-168 0H168L156 30 70 38-20 35-110 38-158 28Z"
-    :thick | :glacier => "M-168 0H168L160 52 112 92 50 84 0 108-70 86-120 90-160 48Z"
+    :thick => "M-168 0H168L160 52 112 92 50 84 0 108-70 86-120 90-160 48Z"
+    :glacier => "M-168 0H210V152H-214L-196 96-178 62Z"
   }
 
   fill_shape(pen, keel, "#d5f3fb")
+}
+
+fn draw_glacier(pen: Pen) {
+  use_fade(pen, -270.0, 0.0, ["#5fa9e6", "#2f6fc0"])
+  pen.fill(Path2D(wall))
+  fill_shape(pen, wall_snow, "#f2faff")
+  fill_shape(pen, crevasses, "#1f4f9c")
+  fill_shape(pen, deep_crevasses, "#7fbfea")
 }
 
 // A dotted line from a ledge back to the wave, to compare their heights by.

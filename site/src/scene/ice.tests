@@ -1,5 +1,6 @@
 import test_tabs { wait }
-import ../driving { open_sea, paint_at }
+import ../driving { open_sea, open_water, paint_at, send }
+import ../rules/water { Water }
 import ./pen { Lettering }
 
 data NoLettering {}
@@ -8,13 +9,13 @@ NoLettering is Lettering {
   fn fill(self, _pen: Pen, _text: Str, _x: F64, _y: F64) {}
 }
 
-// A frame has the ledges from right to left, then the ice, and then the wave's height.
-fn words_on_first_floe(sea: Int) -> List<Text> {
-  _ = open_sea(sea)
+// A frame has the ledges from right to left, then the ice and any reef, and then the wave's height.
+fn words_on_first_floe(sea: Int, water: Water = :open_sea, count: Int = 5) -> List<Text> {
+  _ = open_water(sea, water)
   wait(1s)
   written = Lettering.fill.calls.map(call => Text(call.args.text))
-  frame = written[..5]
-  expect written.chunks(5).all(later => later == frame)
+  frame = written[..count]
+  expect written.chunks(count).all(later => later == frame)
   frame
 }
 
@@ -25,6 +26,25 @@ test "each ledge shows its height, and thin ice how many alike tip it"
 
 test "thick ice takes one more" with test_tabs, Lettering = NoLettering {} {
   expect words_on_first_floe(26) == ["20", "14", "7", "thick ice: 5 alike tip it", "18"]
+}
+
+test "glacier ice says that it never tips" with test_tabs, Lettering = NoLettering {} {
+  expect words_on_first_floe(3, water: :glacier)
+    == ["22", "14", "9", "glacier ice: never tips", "12"]
+}
+
+test "a reef shows its limit" with test_tabs, Lettering = NoLettering {} {
+  expect words_on_first_floe(3, water: :reef, count: 6)
+    == ["22", "14", "9", "thin ice: 4 alike tip it", "over 16 breaks", "12"]
+}
+
+test "a wave that's too tall says so, and then that it broke"
+    with test_tabs, Lettering = NoLettering {} {
+  expect words_on_first_floe(1, water: :reef, count: 7)[5..] == ["24", "too tall"]
+  send(open_water(1, :reef))
+  wait(2s)
+  expect Lettering.fill.calls.any(call => call.args.text == "It broke!")
+  expect not Lettering.fill.calls.any(call => call.args.text == "Too low")
 }
 
 test "those words are painted on their ledges and on the ice, and nothing covers them"

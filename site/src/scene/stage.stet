@@ -8,9 +8,13 @@ import ../rules/hunt { Outcome }
 pub const width = 800.0
 pub const height = 420.0
 pub const waterline = 270.0
+pub const reef_x = 405.0
 
 const wave_start = 290.0
 const wave_speed = 430.0
+
+// A wave that's too tall breaks when its crest gets here, just short of the reef.
+const break_x = reef_x - 35.0
 
 // A wave that goes by itself needs a moment to reach its last height.
 const wind_up = 0.35
@@ -24,6 +28,8 @@ pub data Stage {
   reaction: Reaction? = none,
   is_finale: Bool = false,
 }
+
+pub fn Stage.is_too_tall(self) -> Bool { @floe.breaks(@wave) }
 
 // How far above the water a height is drawn. Waves that top every ledge are squeezed to fit.
 pub fn rise(wave_height: F64) -> F64 {
@@ -59,14 +65,19 @@ pub fn Motion.advance(edit self, stage: Stage, seconds: F64) {
   @since_arrival += seconds
   @since_outcome = if stage.outcome is none { 0.0 } else { @since_outcome + seconds }
 
-  wave = if stage.outcome is some(:collapsed(_)) { Wave { face: 1, size: 0 } } else { stage.wave }
+  is_spent = stage.outcome is some(:collapsed(_)) or @since_break() > 0.0
+  wave = if is_spent { Wave { face: 1, size: 0 } } else { stage.wave }
   @wave_height = glide(@wave_height, F64(wave.height()), 6.0 * seconds)
   @wave_size = glide(@wave_size, F64(wave.size), 4.0 * seconds)
   @night = glide(@night, if stage.hunter == :calf { 1.0 } else { 0.0 }, 1.5 * seconds)
 }
 
-// Where the wave's crest is. It stands still until it's sent.
+// Where the wave's crest is. It stands still until it's sent, and a reef may stop it.
 pub fn Motion.crest_x(self) -> F64 {
+  if @stage.is_too_tall() { min(@unhindered_x(), break_x) } else { @unhindered_x() }
+}
+
+fn Motion.unhindered_x(self) -> F64 {
   if @stage.outcome is some(:sent(_)) {
     wave_start + wave_speed * max(@since_outcome - wind_up, 0.0)
   } else {
@@ -74,11 +85,17 @@ pub fn Motion.crest_x(self) -> F64 {
   }
 }
 
+// The seconds since the wave broke on the reef, or 0 if it hasn't.
+pub fn Motion.since_break(self) -> F64 { (@unhindered_x() - @crest_x()) / wave_speed }
+
 // The seconds since the crest passed x, or 0 if it hasn't.
 pub fn Motion.since_crest_passed(self, x: F64) -> F64 { max(@crest_x() - x, 0.0) / wave_speed }
 
 // How much of the way to a new floe is still to be swum, from 1 down to 0.
 pub fn Motion.distance(self) -> F64 { (-5.0 * @since_arrival).exp() }
+
+// How far to the right of its place that leaves the floe.
+pub fn Motion.drift(self) -> F64 { 420.0 * @distance() }
 
 fn glide(from: F64, to: F64, effort: F64) -> F64 { blend(to, from, (-effort).exp()) }
 

@@ -1,4 +1,4 @@
-import ../rules/samples { thick_floe }
+import ../rules/samples { reef_floe, thick_floe }
 
 const fives = Wave { face: 5, size: 3 }
 const building = Stage { hunter: :player, number: 1, floe: thick_floe, wave: fives, outcome: none }
@@ -19,4 +19,17 @@ test "a new hunt's wave starts over, even if it goes at once" {
   var motion = settled(sent)
   motion.advance(Stage { ..sent, number: 2 }, 0.0)
   expect motion.crest_x() == wave_start
+}
+
+test "a wave that's too tall stands until it's sent, and then falls at the reef" {
+  sixes = Wave { face: 6, size: 3 }
+  standing = Stage { ..building, floe: reef_floe, wave: sixes }
+  expect settled(standing).wave_height == 18.0 and settled(standing).since_break() == 0.0
+  broken = settled(Stage { ..standing, outcome: :sent(sixes) })
+  expect wave_start < broken.crest_x() < reef_x and broken.wave_height < 0.01
+}
+
+test "a lower wave goes over the reef" {
+  motion = settled(Stage { ..building, floe: reef_floe, outcome: :sent(fives) })
+  expect motion.crest_x() > width and motion.since_break() == 0.0
 }

@@ -83,6 +83,7 @@ test "four 4s just get over a reef, and tip thin ice" {
 test "a hunt's ending tells a broken wave from a low one" {
   tab = open_water(1, :reef)
   expect dice(tab) == "6 4 6 6 6 5"
+  expect tab.count(css("#send.catches")) == 0
   push(tab, "Send four 6s for 0 fish")
   expect text_of(tab, "#news") == "A wave of 24 broke on the reef, and caught nothing."
   tab.visit("/?sea=33&water=reef")
