@@ -66,13 +66,13 @@ dialog h2 { font-size: 1.5rem; letter-spacing: 0 }
 .dot { flex: none; width: 9px; height: 9px; border-radius: 50%; background: var(--dot, var(--wave)) }
 .dot.odd { border: 2px solid var(--odd-dot, var(--risk)); background: none }
 
-/* The final screen fits a laptop's window. The picture gives up some of its deep water, the tree is
+/* The game fits a laptop's window. The picture gives up some of its deep water, the tree is
    packed closer, and if that isn't enough, the tree's panel scrolls and the scorecard stays put. */
 @media (min-width: 961px) and (700px <= height <= 860px) {
-  .game:has(.results) { --limb-height: 30px; --mind-gap: 8px; grid-template-rows: auto minmax(0, 1fr) auto; row-gap: 10px; max-height: 100dvh; padding-bottom: 10px }
-  .panel:has(.results) { display: flex; flex-direction: column }
-  .panel:has(.results) canvas { min-height: 0; object-fit: cover; object-position: top }
-  .game:has(.results) .mind { overflow-y: auto }
+  .game { --limb-height: 30px; --mind-gap: 8px; grid-template-rows: auto minmax(0, 1fr) auto; row-gap: 10px; max-height: 100dvh; padding-bottom: 10px }
+  .panel:has(canvas) { display: flex; flex-direction: column }
+  .panel canvas { min-height: 0; object-fit: cover; object-position: top }
+  .game .mind { overflow-y: auto }
 }
 
 @media (max-width: 960px) {

@@ -56,6 +56,11 @@ pub fn new_game(tab: BrowserTab, water: Water) {
 
 pub fn text_of(tab: BrowserTab, selector: Str) -> Text { tab.texts(css(selector)).join(" | ") }
 
+pub fn bottom_of(tab: BrowserTab, selector: Str) -> F64 {
+  box = tab.bounding_box(css(selector))
+  box.y + box.height
+}
+
 // The color at a point of the drawing, which is 800 wide.
 pub fn paint_at(tab: BrowserTab, x: F64, y: F64) -> (Int, Int, Int) {
   scale = tab.bounding_box(css("canvas")).width / 800.0

@@ -1,6 +1,6 @@
 import json
 import test_tabs { BrowserTab, css, wait }
-import ../driving { choose, keep, open_game, open_sea, push, send, text_of }
+import ../driving { bottom_of, choose, keep, open_game, open_sea, push, send, text_of }
 import ../rules/samples {
   played_out, taught_at_random, taught_by_whim, taught_carefully, taught_in_the_crossing,
   taught_to_send,
@@ -97,11 +97,6 @@ test "a finished game is compared with its own water's best, and opening it does
   expect text_of(tab, ".results h2 b") == "21 fish" and tab.stored(:local, "best-reef") == "10"
   tab.store(:local, "best-reef", "30")
   expect text_of(tab, ".results h2 small") == "Your best is 30."
-}
-
-fn bottom_of(tab: BrowserTab, selector: Str) -> F64 {
-  box = tab.bounding_box(css(selector))
-  box.y + box.height
 }
 
 // Seas 71 and 47 give two of the tallest trees that were found in 5,000 games.

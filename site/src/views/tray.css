@@ -30,7 +30,8 @@
 .rolls .next { border-color: currentColor; background: var(--raised) }
 .rolls .used { opacity: 0.25; text-decoration: line-through }
 
-#news { margin: 0; text-align: center; text-wrap: balance }
+/* There's room for the longest news, so that the buttons stay put. */
+#news { align-content: center; min-height: 2lh; margin: 0; text-align: center; text-wrap: balance }
 #news b { color: var(--risk) }
 
 #roll.risky { background: var(--risk); color: var(--night) }
@@ -45,5 +46,5 @@
   .dice { gap: 7px }
   .rolls { display: flex; gap: 8px; align-items: center }
   .rolls li { display: flex; gap: 3px; align-items: center; width: auto; padding: 2px 7px }
-  #news { min-height: 3lh }
+  #news { min-height: 4lh }
 }
