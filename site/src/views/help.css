@@ -2,6 +2,7 @@ h2 { outline: none }
 h2:not(:first-child) { margin-top: 20px }
 b { color: var(--wave) }
 ul { margin: 0; padding-left: 20px }
+#twists { margin-bottom: 8px }
 
 .example { display: grid; grid-template-columns: repeat(6, 28px) 1fr; gap: 4px; align-items: center; margin: 12px 0 }
 .example span { padding-left: 8px; color: var(--faint); line-height: 1.2 }
