@@ -47,7 +47,12 @@ pub type Game {
   claim every method {
     begins_with(@own_hunts, old @own_hunts) and begins_with(@calf_hunts, old @calf_hunts)
   }
-  // A game stays in the water that it began in.
+  // A game stays in the water that it began in, and every hunt of both halves has that water's
+  // floe.
+  claim every i, hunt in @own_hunts { @water.has_in_hunt(hunt.now.floe, i + 1) }
+  claim every i, hunt in @calf_hunts { @water.has_in_hunt(hunt.now.floe, i + 1) }
+  claim @phase != :teaching or @water.has_in_hunt(@hunt.now.floe, @own_hunts.size + 1)
+  claim @phase != :watching or @water.has_in_hunt(@hunt.now.floe, @calf_hunts.size + 1)
   claim every method { @water == old @water }
 
 spec fn is_played_by(hunt: Hunt, tree: Tree?) -> Bool {

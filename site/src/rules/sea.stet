@@ -12,6 +12,7 @@ pub type Sea = Int where 1 <= it <= sea_count
 // Each hunt has its own random numbers, so no choice in one hunt changes the dice of another.
 pub fn hunt_in(sea: Int, water: Water, index: Int) -> Hunt {
   claim result.moves.is_empty()
+  claim if index >= 0 { water.has_in_hunt(result.now.floe, index % 10 + 1) }
 
   var rng = random.stream(sea, index)
   floe = water.shape(draw_floe(edit rng), index)
