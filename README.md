@@ -71,18 +71,23 @@ These are proved of the code in rules/, calf/ and saving.stet, for calls that re
 - **A habit keeps the set that suits it best:** the biggest, the tallest or the nearest to its number. A tie goes to the higher number.
 - **Nobody keeps a die that wasn't rolled,** whatever the tree. Each die shows what it landed on in one of that hunt's throws so far. A reroll leaves the kept dice as they were, and the others land as the next throw says. Drawing a sea's throws is only tested.
 - **The calf hunts alone.** Each half has ten hunts, which are the sea's own whatever you chose before. You can make any legal choice in the first half, and none in the second, when the lessons no longer change.
-- **A wave collapses just when a risky roll adds no die to it.** Otherwise it goes just when you send it, after the third reroll, or with six alike. It gets the fish on the ledges that it reaches, or all of them if it tips the ice, and no other set on the table would have caught more.
+- **A wave collapses just when a risky roll adds no die to it.** Otherwise it goes just when you send it, after the third reroll, or with six alike. Unless it breaks on a reef, it gets the fish on the ledges that it reaches, or all of them if it tips the ice. No other set on the table would have caught more.
+- **A wave taller than 16 never catches a fish at a reef, and glacier ice never tips,** whoever hunts.
+- **A game stays in the water that it began in.** Every hunt of both halves has that water's kind of floe: neither a glacier nor a reef in the Open Sea, and each in turn in the Crossing. A game is saved with its water and opens in it, and a link to another water opens a game with none of the saved steps. Reading the water from a link is only tested.
 - **The score counts each hunt once.** A hunt can't be skipped, and one that's over stays as it ended.
-- **Saving never loses a choice of yours from a game that's under way,** unless that game is given up, and the page gives one up only after a yes in a dialog. Nor does it take that game back to an earlier hunt, or to an earlier step of a hunt that isn't over. Nothing else makes it refuse a save. That every save goes through this rule, that the dialog is about the right game, and that opening a save brings back each choice, are only tested.
+- **Saving never loses a choice of yours from a game that's under way,** unless that game is given up, and the page gives one up only after a yes in a dialog. Nor does it take that game back to an earlier hunt, or to an earlier step of a hunt that isn't over. A game in another water doesn't count as the same game. Nothing else makes it refuse a save. That every save goes through this rule, that the dialog is about the right game, and that opening a save brings back each choice, are only tested.
 
 These are only tested:
 
-- That each question and rule means what its words say. A model that goes by the words is tried on every set of six dice, and for the questions, on twenty floes.
+- That each question and rule means what its words say. A model that goes by the words is tried on every set of six dice, and for the questions, on twenty floes each of the Open Sea, the Glacier and the Reef.
 - That a tie goes to the fixed order, which is compared with a list of every small allowed tree, and that the order of the lessons doesn't matter.
 - That a saved game comes back the same, and that one saved with any other tree opens in the same hunt with all of your choices. Two games that the first version saved are pinned, and so are the total scores of a hundred others. If those change, so do people's saved games.
+- That an Open Sea game keeps the tree, score and rank that it had before there were waters. The pinned games are all in the Open Sea.
+- That a sea has the same ledges, fish, safe rolls and throws in every water.
+- That a game changes only its own water's best score. Each is stored under its own key.
 - That every sea gives the calf at least one lesson, that first rolls and rerolls are fair, and the odds and the final report.
 - That a branch is shown in full. Each branch of a tree with four questions is read back from the speech, the diagram's boxes and limbs, and the look back, along with the choices that taught its rule.
-- The rest of the page: its controls and keys, its text and figures, saving, two tabs in one game, that the final screen fits a window of 1366 by 768, and on the canvas, the wave's height, the words on the ledges and the ice, and which fish are gold or gone.
+- The rest of the page: its controls and keys, its text and figures, saving, choosing a water, and two tabs in one game or in two waters. In a window of 1366 by 768, that the buttons stay put and the scorecard shows whole. On the canvas, the wave's height, the words on the ledges, the ice and the reef, the reef's line, the glacier's wall, the coral, a wave that's too tall and its foam, and which fish are gold or gone.
 - That the lit branch's boxes and limbs are brighter than the rest. A page test can't see a style, so test/lit-branch.py reads a screenshot, and runs only with `--scripts`.
 
 The rest of the canvas and the styles were checked only by eye. The tests run the sound code, but nobody has listened to it.
@@ -93,9 +98,9 @@ Everything is in site/src, apart from the one script in test/.
 
 | | |
 |-|-|
-| rules/ | Dice, floes, hunts and the game, with no vars or views |
+| rules/ | Dice, floes, waters, hunts and the game, with no vars or views |
 | calf/ | Questions, habits, the tree and how it's learned, also with no vars or views. Its lemmas are in calf/proofs/ |
-| session, playback, saving, keys, sound | The page's state, and what changes it |
+| session, playback, saving, best, keys, sound | The page's state, and what changes it |
 | scene/ | The canvas |
 | views/ | The markup and its styles |
 
