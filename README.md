@@ -29,6 +29,14 @@ A sea's number gives the same ledges, fish, safe rolls and throws in all four.
 
 New game and Teach a new calf offer the four, and choosing one starts a random sea in it. If your game is under way, you're then asked whether to leave it. Backing out of either changes nothing, though a calf that was hunting stays paused.
 
+## Teaching again
+
+The look back at each of your hunts has a button, "Teach again from here". It starts a new try in the same sea and water, at that hunt's first roll, with nothing picked. Your earlier hunts keep their catches and lessons. That hunt and all the later ones, the calf's too, are cleared, and the tree is the one that the remaining lessons give.
+
+The new try is a game like any other. It's saved in place of the old one, and its score can become your best in that water. A best that you've already earned stays.
+
+In a finished game, one press does it. If your game is under way, and the try would lose a choice of yours or go back to an earlier hunt, you're asked first, as you are for a new game. That's because a game under way is given up only after a yes. Backing out leaves the game as it was, with the look back closed.
+
 ## Saving and sharing
 
 The browser keeps a best score for each water, and one game, with its water. A save or a best score from before there were waters belongs to the Open Sea.
