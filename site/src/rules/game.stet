@@ -179,6 +179,44 @@ fn Game.swim_on(edit self) -> Bool {
   true
 }
 
+// A new try, at the first roll of one of the player's hunts. `index` counts them from 0.
+pub fn Game.taught_again_from(self, index: Int) -> Game {
+  require 0 <= index < hunts_per_half and index <= @own_hunts.size
+
+  claim result.sea == @sea and result.water == @water and result.phase == :teaching
+
+  // The earlier hunts stay just as they were played, and the chosen one is the sea's own again.
+  claim result.hunts_by(:player) == @hunts_by(:player)[..index] + [hunt_in(@sea, @water, index)]
+  claim result.hunt == hunt_in(@sea, @water, index) and result.hunts_by(:calf).is_empty()
+
+  // The calf remembers nothing from a hunt that was cleared.
+  claim result.lessons == @hunts_by(:player)[..index].flat_map(hunt => hunt.moves)
+  claim result.tree == learn(result.lessons)
+
+  kept = @own_hunts[..index]
+  lessons = kept.flat_map(hunt => hunt.moves)
+  Game {
+    sea: @sea,
+    water: @water,
+    hunt: hunt_in(@sea, @water, index),
+    own_hunts: kept,
+    tree: learn(lessons),
+    lessons,
+    steps: steps_of(kept),
+  }
+}
+
+// The steps that play these hunts of the player's, and swim on from each.
+fn steps_of(hunts: [Hunt]) -> List<Step> {
+  var steps = List<Step>()
+  for hunt in hunts {
+    for move in hunt.moves { steps.push(:choose(move.choice)) }
+    steps.push(:swim_on)
+  }
+
+  steps
+}
+
 pub type Hunter = player | calf
 
 pub fn Game.hunter(self) -> Hunter {

@@ -1,5 +1,7 @@
 import ./dice { Wave }
-import ./samples { played_out, taught_by_whim, taught_carefully, taught_in_the_crossing }
+import ./samples {
+  played_out, taught_by_script, taught_by_whim, taught_carefully, taught_in_the_crossing,
+}
 import ./sea { sea_count }
 
 test "a game has ten hunts in each half, and the score counts each once" (sea: Sea, water: Water) {
@@ -74,4 +76,33 @@ test "each half of the Crossing starts at a glacier, and takes turns with a reef
   expect hunts.map(hunt => hunt.now.floe.ice == :glacier)
     == List.filled_by(10, i => i is 0 | 2 | 4 | 6 | 8)
   expect hunts.all(hunt => hunt.now.floe.has_reef != (hunt.now.floe.ice == :glacier))
+}
+
+type HuntIndex = Int where 0 <= it < 10
+
+test "a new try is the very game that the player had at that hunt's first roll" (
+  sea: Sea,
+  water: Water,
+  index: HuntIndex,
+  later_steps: u8,
+) {
+  steps = played_out(taught_by_whim(sea, water: water)).steps
+  var then = Game(sea, water)
+  while then.hunt_number() <= index { expect then.apply(steps[then.steps.size]) }
+
+  var later = copy then
+  for step in steps[then.steps.size..min(then.steps.size + later_steps, steps.size)] {
+    expect later.apply(step)
+  }
+
+  expect later.taught_again_from(index) == then
+}
+
+test "a new try ends as a fresh game with the same choices does" {
+  misled = played_out(taught_by_script(9, :crossing, "6S 33 6S 33S S 44S 122 333 6S 333"))
+  fresh = taught_in_the_crossing()
+  var again = misled.taught_again_from(6)
+  for step in fresh.steps[again.steps.size..] { expect again.apply(step) }
+  expect played_out(again) == played_out(fresh)
+  expect (misled.score(), played_out(again).score()) == (90, 127)
 }
