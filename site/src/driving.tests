@@ -56,6 +56,10 @@ pub fn new_game(tab: BrowserTab, water: Water) {
 
 pub fn text_of(tab: BrowserTab, selector: Str) -> Text { tab.texts(css(selector)).join(" | ") }
 
+pub fn catches(tab: BrowserTab, half: Str) -> Text {
+  tab.texts(css("{half} button.slot")).map(slot => Text(slot.cut('/').0)).join(" ")
+}
+
 pub fn bottom_of(tab: BrowserTab, selector: Str) -> F64 {
   box = tab.bounding_box(css(selector))
   box.y + box.height

@@ -69,6 +69,7 @@ fn link() -> Link? {
 }
 
 pub fn pick(face: Face) {
+  if teach_again.running { return }
   if @is_players_turn and @game.hunt.now.dice.has(face) { @picked = face }
 }
 
@@ -81,6 +82,7 @@ pub fn roll() {
 pub action press(step: Step) {
   skip if running
 
+  if teach_again.running { return }
   if not await make_room() { return }
   take_step(step)
   sound.announce(@game.hunt)
@@ -161,4 +163,31 @@ pub action start_over(water: Water) {
 
   leave_for(Game(random_sea(), water))
   save(given_up: if left.is_under_way() { left } else { none })
+}
+
+// Starts a new try at one of the player's hunts, counting from 0.
+pub action teach_again(index: Int) {
+  skip if running
+
+  left = Saved.of(@game)
+  again = @game.taught_again_from(index)
+  must_give_up = left.is_in_the_way_of(again)
+  if must_give_up {
+    is_sure = await dialog.confirm(
+      "Teach again from your hunt {index + 1}?",
+      detail: "This game isn't over. You'll lose that hunt and any later ones.",
+      accept: "Teach again",
+      decline: "Keep playing",
+      is_destructive: true,
+    )
+
+    // Another tab may have changed the game meanwhile.
+    if not is_sure or Saved.of(@game) != left { return }
+  }
+
+  open(again)
+  save(given_up: if must_give_up { left } else { none })
+
+  // The dice and their buttons were under the dialog, so they wait out a double click.
+  await sleep(400ms)
 }

@@ -1,6 +1,6 @@
 import json
-import test_tabs { BrowserTab, css, wait }
-import ../driving { bottom_of, choose, keep, open_game, open_sea, push, send, text_of }
+import test_tabs { css, wait }
+import ../driving { bottom_of, catches, choose, keep, open_game, open_sea, push, send, text_of }
 import ../rules/samples {
   played_out, taught_at_random, taught_by_whim, taught_carefully, taught_in_the_crossing,
   taught_to_send,
@@ -123,10 +123,6 @@ test "a challenge has the score and a link to the same sea" {
   copied = tab.copied() else ""
   expect copied.starts_with("My calf (Wave maker) and I caught 91 fish in the Open Sea.")
     and copied.ends_with("/?sea=3")
-}
-
-fn catches(tab: BrowserTab, half: Str) -> Text {
-  tab.texts(css("{half} .slot")).map(slot => Text(slot.cut('/').0)).join(" ")
 }
 
 test "a calf in the Crossing learns to ask about the reef, and is reported and shared there" {

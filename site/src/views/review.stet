@@ -5,6 +5,7 @@ import ../calf/tree { Answer, Branch, Tree, lessons_along }
 import ../playback
 import ../rules/game { Game, Hunter }
 import ../rules/hunt { Move }
+import ../session
 import ./die { Die }
 import ./words
 
@@ -15,6 +16,11 @@ var subject: Subject? = none
 pub fn open(take chosen: Subject) {
   playback.pause()
   @subject = chosen
+}
+
+fn teach_again(index: Int) {
+  @subject = none
+  session.teach_again(index)
 }
 
 pub view Review(game: Game) {
@@ -33,7 +39,12 @@ pub view Review(game: Game) {
         :hunt(hunter, index) => <HuntReview game={game} hunter={hunter} index={index}/>
         :rule(branch, habit) => <RuleReview game={game} branch={branch} habit={habit}/>
       }
-      <footer><button on.click={@subject = none}>"Close"</button></footer>
+      <footer>
+        if subject is :hunt(:player, index) {
+          <button on.click={teach_again(index)}>"Teach again from here"</button>
+        }
+        <button on.click={@subject = none}>"Close"</button>
+      </footer>
     </dialog.Dialog>
   }
 }

@@ -1,0 +1,224 @@
+import json
+import test_tabs { BrowserTab, css, wait }
+import ../driving { catches, dice, keep, open_game, open_sea, open_water, push, send, text_of }
+import ../rules/game { replay }
+import ../rules/samples { played_out, taught_by_script, taught_carefully }
+import ../saving { Saved }
+
+with test_tabs
+
+const button = "Teach again from here"
+
+fn look_back(tab: BrowserTab, hunt: Int) { tab.click(css(".player li:nth-child({hunt}) button")) }
+
+fn teach_again_from(tab: BrowserTab, hunt: Int) {
+  look_back(tab, hunt)
+  push(tab, button)
+}
+
+// Each word is a hunt, with the numbers that are kept in it, and S for send.
+fn play(tab: BrowserTab, script: Str) {
+  for hunt in script.words() {
+    for letter in hunt.bytes {
+      if letter.to_digit(10) is some(face) { keep(tab, Int(face)) } else { send(tab) }
+    }
+
+    push(tab, css("#swim-on"))
+  }
+}
+
+fn crossing_best(tab: BrowserTab) -> Text {
+  tab.click("New game")
+  best = text_of(tab, ".crossing .best")
+  tab.click("Cancel")
+  best
+}
+
+fn misled_in_hunt_7() -> Game {
+  taught_by_script(9, :crossing, "6S 33 6S 33S S 44S 122 333 6S 333")
+}
+
+test "the look back at your own hunt offers to teach again, and those at the calf's or a rule don't" {
+  tab = open_game(misled_in_hunt_7())
+  tab.click("Skip to end")
+  expect tab.is_visible("3 of 4 questions used")
+  expect text_of(tab, ".subtotal, #score b") == "55 | 35 | 90"
+  look_back(tab, 7)
+  expect text_of(tab, "dialog button") == "{button} | Close"
+  tab.click("Close")
+  for opener in [
+    css(".calf li:nth-child(7) button"),
+    css(".rule", showing: "Keep 2s, or the nearest"),
+  ] {
+    tab.click(opener)
+    expect text_of(tab, "dialog button") == "Close"
+    tab.click("Close")
+  }
+}
+
+fn expect_hunt_7_again(tab: BrowserTab) {
+  expect tab.count(css("dialog, #other-game")) == 0
+  expect text_of(tab, "#water, .sea, #caption") == "The Crossing | Sea 9 | Your hunt 7 of 10"
+  expect dice(tab) == "4 1 1 2 3 6" and tab.count(css(".dice [aria-pressed=true]")) == 0
+  expect catches(tab, ".player") == "12 0 8 14 7 7" and catches(tab, ".calf") == ""
+  expect text_of(tab, "#score") == "48 fish in all"
+  expect tab.texts(css(".node")) == [
+    "Are 4+ fish in reach?",
+    "yes Send the wave",
+    "no Is there a reef?",
+    "yes Keep 3s, or the nearest",
+    "no Keep the highest number",
+  ]
+  expect text_of(tab, ".legend li") == "13 choices fit | 0 exceptions | 2 of 4 questions used"
+  expect text_of(tab, "#speech") == "Here I'd keep one 6."
+}
+
+test "one game is taught again three times, and the best of its scores stays" {
+  set_time_limit(480s)
+  tab = open_water(9, :crossing)
+  play(tab, "6S 33 6S 33S S 44S 122 333 6S 333")
+  tab.click("Skip to end")
+  teach_again_from(tab, 7)
+  expect_hunt_7_again(tab)
+  tab.reload()
+  expect_hunt_7_again(tab)
+  expect crossing_best(tab) == "Your best: 90"
+
+  play(tab, "666 333 6S 333")
+  wait(5s)
+  expect text_of(tab, "#caption, #play") == "The calf's hunt 1 of 10 | Let the calf hunt"
+  expect Saved.of(taught_by_script(9, :crossing, "6S 33 6S 33S S 44S 666 333 6S 333"))
+    == json.decode<Saved>(tab.stored(:local, "game") else "")
+  tab.click("Skip to end")
+  expect text_of(tab, ".subtotal") == "68 | 59"
+  expect text_of(tab, ".results h2") == "Together you caught 127 fish. Your best yet!"
+  expect text_of(tab, "#report b, .ranks [aria-current=true] b") == "39 fish | Floe tipper"
+
+  teach_again_from(tab, 7)
+  play(tab, "S 333 6S 333")
+  tab.click("Skip to end")
+  expect text_of(tab, ".subtotal") == "54 | 59"
+  expect text_of(tab, ".results h2") == "Together you caught 113 fish. Your best is 127."
+
+  tab.reload()
+  teach_again_from(tab, 1)
+  expect text_of(tab, "#water, .sea, #caption") == "The Crossing | Sea 9 | Your hunt 1 of 10"
+  expect dice(tab) == Game(9, :crossing).hunt.now.dice.map(die => "{die}").join(" ")
+  expect text_of(tab, "#score") == "0 fish in all" and tab.count(css(".node")) == 0
+  expect crossing_best(tab) == "Your best: 127"
+}
+
+test "a hunt that went by itself is kept with no lesson, or goes by itself again" {
+  set_time_limit(480s)
+  tab = open_sea(1064)
+  push(tab, "Next floe")
+  play(tab, "S ".repeat(9))
+  tab.click("Skip to end")
+  expect text_of(tab, ".results h2 b") == "39 fish"
+  teach_again_from(tab, 2)
+  expect text_of(tab, "button.slot") == "12/12" and dice(tab) == "4 6 2 3 3 4"
+  expect tab.count(css(".node")) == 0
+
+  play(tab, "S ".repeat(9))
+  tab.click("Skip to end")
+  teach_again_from(tab, 1)
+  expect dice(tab) == "4 4 4 4 4 4" and text_of(tab, "#score") == "12 fish in all"
+  expect tab.is_visible("Next floe") and tab.count(css(".node")) == 0
+}
+
+test "a try from a game that was finished earlier can be the best" {
+  set_time_limit(120s)
+  tab = open_game(played_out(misled_in_hunt_7()))
+  teach_again_from(tab, 7)
+  play(tab, "666 333 6S 333")
+  tab.click("Skip to end")
+  expect tab.stored(:local, "best-crossing") == "127"
+}
+
+test "a game that's under way is taught again only after a yes" {
+  set_time_limit(120s)
+  game = misled_in_hunt_7()
+  tab = open_game(each(game, replay(9, :crossing, game.steps[..game.steps.size - 4])))
+  tab.press("3")
+  (screen, saved) = (tab.screen(), tab.stored(:local, "game"))
+  teach_again_from(tab, 7)
+  expect tab.is_visible("Teach again from your hunt 7?") and tab.count(css(".moves")) == 0
+  push(tab, "Keep playing")
+  expect tab.screen() == screen and tab.stored(:local, "game") == saved
+
+  teach_again_from(tab, 7)
+  push(tab, "Teach again")
+  expect_hunt_7_again(tab)
+  tab.reload()
+  expect_hunt_7_again(tab)
+}
+
+test "the hunt that has just ended can be taught again, and the keys then play it" {
+  tab = open_sea(3)
+  keep(tab, 6)
+  send(tab)
+  teach_again_from(tab, 1)
+  push(tab, "Teach again")
+  expect dice(tab) == "6 2 6 5 4 5" and tab.is_disabled("Roll the others")
+  expect text_of(tab, "#speech") == "I don't know anything yet. Show me!"
+  for key in ["5", "r"] { tab.press(key) }
+  expect dice(tab) == "5 1 1 5 6 5"
+}
+
+test "nothing is asked if the game has no lesson to lose" {
+  tab = open_sea(1064)
+  if each(false, true) { push(tab, "Next floe") }
+  teach_again_from(tab, 1)
+  expect tab.count(css("dialog")) == 0 and text_of(tab, "#caption") == "Your hunt 1 of 10"
+}
+
+test "a calf that was hunting waits for its cue in the new try" {
+  tab = open_game(taught_carefully(3))
+  tab.click("Let the calf hunt")
+  wait(3s)
+  teach_again_from(tab, 10)
+  push(tab, "Teach again")
+  play(tab, "S")
+  wait(5s)
+  expect dice(tab) == "2 6 2 2 1 4" and tab.is_visible("Let the calf hunt")
+}
+
+test "the second half of a double click picks nothing, and teaches nothing" {
+  tab = open_game(played_out(misled_in_hunt_7()))
+  look_back(tab, 7)
+  tab.click(button)
+  tab.click(each("Die 1: 4", css("#send")))
+  expect_hunt_7_again(tab)
+}
+
+test "another tab in the same game follows the new try, and plays on in it" {
+  set_time_limit(120s)
+  (first, second) = (open_game(played_out(misled_in_hunt_7())), open_water(9, :crossing))
+  look_back(second, 9)
+  teach_again_from(first, 7)
+  expect_hunt_7_again(second)
+  send(second)
+  expect catches(first, ".player") == "12 0 8 14 7 7 0"
+}
+
+test "a yes doesn't clear a choice that another tab made while the player was being asked" {
+  tab = open_game(replay(3, :open_sea, [:choose(:send), :swim_on]))
+  ahead = json.encode(Saved { sea: 3, steps: [:choose(:send), :swim_on, :choose(:send)] })
+  teach_again_from(tab, 1)
+  tab.store(:local, "game", ahead, is_heard: each(true, false))
+  push(tab, "Teach again")
+  expect tab.stored(:local, "game") == ahead and text_of(tab, "#caption") == "Your hunt 2 of 10"
+}
+
+test "a new try doesn't save over another game that's under way, until the player says so" {
+  tab = open_game(played_out(misled_in_hunt_7()))
+  other = json.encode(Saved { sea: 3, steps: [:choose(:keep(6))] })
+  tab.store(:local, "game", other, is_heard: each(true, false))
+  teach_again_from(tab, 7)
+  expect text_of(tab, "#caption") == "Your hunt 7 of 10" and tab.is_visible("Go back to it")
+  send(tab)
+  expect tab.stored(:local, "game") == other
+  push(tab, "Replace it")
+  tab.reload()
+  expect catches(tab, ".player") == "12 0 8 14 7 7 0"
+}
