@@ -111,7 +111,15 @@ pub fn advance_calf() {
   take_step(if @game.hunt.is_over() { :swim_on } else { :let_calf_choose })
 }
 
+// Catches up with other tabs. Saving can't tell a new try from a game that's behind, so a tab that
+// had missed one would bring back the hunts that it cleared.
+fn has_changed_since(seen: Saved) -> Bool {
+  @saved.read_again()
+  Saved.of(@game) != seen
+}
+
 fn take_step(step: Step) {
+  if has_changed_since(Saved.of(@game)) { return }
   before = copy @game.tree
   if not @game.apply(step) { return }
   if step == :swim_on { (@picked, @reaction) = (none, none) }
@@ -180,11 +188,10 @@ pub action teach_again(index: Int) {
       decline: "Keep playing",
       is_destructive: true,
     )
-
-    // Another tab may have changed the game meanwhile.
-    if not is_sure or Saved.of(@game) != left { return }
+    if not is_sure { return }
   }
 
+  if has_changed_since(left) { return }
   open(again)
   save(given_up: if must_give_up { left } else { none })
 

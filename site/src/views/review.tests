@@ -222,3 +222,23 @@ test "a new try doesn't save over another game that's under way, until the playe
   tab.reload()
   expect catches(tab, ".player") == "12 0 8 14 7 7 0"
 }
+
+test "a tab that missed the new try catches up, and doesn't bring the cleared hunts back" {
+  game = misled_in_hunt_7()
+  (steps, key) = each((game.steps, "n"), (game.steps[..game.steps.size - 4], "s"))
+  tab = open_game(replay(9, :crossing, steps))
+  again = json.encode(Saved.of(game.taught_again_from(6)))
+  tab.store(:local, "game", again, is_heard: false)
+  tab.press(key)
+  expect tab.stored(:local, "game") == again
+  expect_hunt_7_again(tab)
+}
+
+test "a new try goes on when nothing can be saved" {
+  tab = open_game(misled_in_hunt_7())
+  tab.set_storage_full(true)
+  teach_again_from(tab, 7)
+  push(tab, "Teach again")
+  play(tab, "S S")
+  expect text_of(tab, "#caption") == "Your hunt 9 of 10" and tab.count(css("#other-game")) == 0
+}
