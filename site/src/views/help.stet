@@ -49,6 +49,11 @@ pub view Help(on.close) {
     <ul class="questions">
       for question in Question.all { <li>{question.text}</li> }
     </ul>
+    <h2>"Teaching again"</h2>
+    <p id="teaching-again">
+      "Open one of your hunts on the scorecard to teach again from there. Your earlier hunts stay,"
+      " and the calf forgets the rest. You keep your best score."
+    </p>
     <h2>"Keys"</h2>
     <p>"Press " <kbd>"1"</kbd> " to " <kbd>"6"</kbd> " to pick the dice that show that number."</p>
     <shortcuts.Sheet commands={keys.letter_commands}/>

@@ -56,6 +56,7 @@ pub view Results(game: Game, tree: Tree) {
         <Icon name={icons.link}/>"Challenge a friend"
       </button>
     </div>
+    <p id="again">"Or open one of your hunts below, to teach again from there."</p>
   </div>
 }
 

@@ -107,6 +107,8 @@ test "the whole final screen shows in a window of 1366 by 768, even with a tall 
   wait(1s)
   expect tab.bounding_box(css("h1")).y >= 0.0 and bottom_of(tab, ".scorecard") <= 768.0
   expect bottom_of(tab, ".results") <= bottom_of(tab, ".panel:has(.results)")
+  expect text_of(tab, "#again") == "Or open one of your hunts below, to teach again from there."
+  expect bottom_of(tab, "#again") <= bottom_of(tab, ".results")
   expect bottom_of(tab, ".hint") <= bottom_of(tab, ".mind")
 
   // A notice that the game isn't saved takes up another line.

@@ -242,3 +242,10 @@ test "a new try goes on when nothing can be saved" {
   play(tab, "S S")
   expect text_of(tab, "#caption") == "Your hunt 9 of 10" and tab.count(css("#other-game")) == 0
 }
+
+test "the help says how to teach again" {
+  tab = open_sea(3)
+  tab.click("How to play")
+  expect text_of(tab, "#teaching-again")
+    .starts_with("Open one of your hunts on the scorecard to teach again from there.")
+}
