@@ -65,9 +65,10 @@ pub fn bottom_of(tab: BrowserTab, selector: Str) -> F64 {
   box.y + box.height
 }
 
-// The color at a point of the drawing, which is 800 wide.
+// The color at a point of the drawing, which is 800 by 420. `color_at` spreads all of it over the
+// canvas's box, even when the window crops it.
 pub fn paint_at(tab: BrowserTab, x: F64, y: F64) -> (Int, Int, Int) {
-  scale = tab.bounding_box(css("canvas")).width / 800.0
-  color = tab.color_at(css("canvas"), x * scale, y * scale)
+  box = tab.bounding_box(css("canvas"))
+  color = tab.color_at(css("canvas"), x * box.width / 800.0, y * box.height / 420.0)
   (color.r, color.g, color.b)
 }

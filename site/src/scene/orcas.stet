@@ -20,6 +20,10 @@ const flukes = "M2-4C-8-8-14-20-28-22C-24-12-21-5-18 0C-21 5-24 12-28 20C-14 18-
 const black = "#0b1220"
 const upright = -1.2
 
+// The depth of the last orca in a wave of six, and the room that an orca needs below its middle.
+const deepest = 131.0
+const clearance = 38.0
+
 pub fn draw_orcas(pen: Pen, motion: Motion) {
   match motion.stage.hunter {
     :player => {
@@ -40,7 +44,7 @@ pub fn draw_orcas(pen: Pen, motion: Motion) {
         )
       }
 
-      pose = if motion.stage.is_finale { leaping(motion.time) } else { swimming(motion, 0) }
+      pose = if motion.stage.is_finale { leaping(motion) } else { swimming(motion, 0) }
       draw_calf(pen, Pose { ..pose, scale: 0.5 }, motion.time * 1.6)
     }
   }
@@ -52,12 +56,12 @@ fn swimming(motion: Motion, place: Int) -> Pose {
   joined = (motion.wave_size - row).clamp(0.0, 1.0)
   is_alone = motion.stage.hunter == :calf
   idle_x = if is_alone { 250.0 } else { 178.0 - 22.0 * row }
-  idle_y = waterline + 62.0 + 28.0 * F64(place % 3)
+  idle_y = y_at(motion, 62.0 + 28.0 * F64(place % 3))
 
   // After the wave has gone, its orcas dive under the floe, where the fish come down.
   charge = 1.0 - (-1.8 * motion.since_crest_passed(300.0)).exp()
   x = blend(290.0 + 17.0 * row, 690.0 - 62.0 * row, charge)
-  y = waterline + blend(36.0 + 19.0 * row, 84.0 + 36.0 * F64(place % 2), charge)
+  y = y_at(motion, blend(36.0 + 19.0 * row, 84.0 + 36.0 * F64(place % 2), charge))
   sway = motion.time * 2.0 + row * (1.0 - 0.8 * joined)
   Pose {
     x: blend(idle_x, x, joined) - 300.0 * motion.distance(),
@@ -69,9 +73,15 @@ fn swimming(motion: Motion, place: Int) -> Pose {
 }
 
 // The calf celebrates by leaping round and round, out of the water and back in.
-fn leaping(time: F64) -> Pose {
-  turn = time * 1.9
-  Pose { x: 305.0 + 78.0 * turn.sin(), y: waterline - 10.0 - 100.0 * turn.cos(), angle: turn }
+fn leaping(motion: Motion) -> Pose {
+  turn = motion.time * 1.9
+  Pose { x: 305.0 + 78.0 * turn.sin(), y: y_at(motion, -10.0 - 100.0 * turn.cos()), angle: turn }
+}
+
+// Depths are squeezed into the water that shows, so that the whole pod stays in view.
+fn y_at(motion: Motion, depth: F64) -> F64 {
+  room = motion.bottom - waterline - clearance
+  waterline + if depth > 0.0 { depth * room / deepest } else { depth }
 }
 
 fn watching(time: F64, x: F64, scale: F64) -> Pose {

@@ -20,6 +20,7 @@ pub view Scene(stage: Stage) {
     var motion = settled(@shown)
     var last_frame = await Window.next_frame()
     loop {
+      motion.bottom = width * F64(canvas.client_height) / F64(canvas.client_width)
       paint(pen, motion)
       now = await Window.next_frame()
       if Window.matches_media("(prefers-reduced-motion: reduce)") {

@@ -46,6 +46,8 @@ pub data Motion {
   wave_height: F64 = 0.0,
   wave_size: F64 = 0.0,
   night: F64 = 0.0,
+  // Where the picture is cut off. A short window crops some of its deep water.
+  bottom: F64 = height,
 }
 
 // The picture once everything has come to rest.
