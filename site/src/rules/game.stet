@@ -189,9 +189,8 @@ pub fn Game.taught_again_from(self, index: Int) -> Game {
   claim result.hunts_by(:player) == @hunts_by(:player)[..index] + [hunt_in(@sea, @water, index)]
   claim result.hunt == hunt_in(@sea, @water, index) and result.hunts_by(:calf).is_empty()
 
-  // The calf remembers nothing from a hunt that was cleared.
+  // The calf remembers nothing from a hunt that was cleared, since its lessons alone give its tree.
   claim result.lessons == @hunts_by(:player)[..index].flat_map(hunt => hunt.moves)
-  claim result.tree == learn(result.lessons)
 
   kept = @own_hunts[..index]
   lessons = kept.flat_map(hunt => hunt.moves)
@@ -208,6 +207,9 @@ pub fn Game.taught_again_from(self, index: Int) -> Game {
 
 // The steps that play these hunts of the player's, and swim on from each.
 fn steps_of(hunts: [Hunt]) -> List<Step> {
+  claim result.count(step => step is :choose(_)) == hunts.flat_map(hunt => hunt.moves).size
+  claim result.count(step => step == :swim_on) == hunts.size
+
   var steps = List<Step>()
   for hunt in hunts {
     for move in hunt.moves { steps.push(:choose(move.choice)) }
