@@ -24,11 +24,11 @@ fn teach_again(index: Int) {
 }
 
 pub view Review(game: Game) {
-  live step_count = game.steps.size
+  live steps = game.steps
 
-  // Another tab can move the game on, and the rule that's open may then be gone.
+  // Another tab can move the game on or teach it again, and what's open may then be gone.
   task close_when_stale {
-    restart on @step_count
+    restart on @steps
 
     @subject = none
   }

@@ -249,3 +249,12 @@ test "the help says how to teach again" {
   expect text_of(tab, "#teaching-again")
     .starts_with("Open one of your hunts on the scorecard to teach again from there.")
 }
+
+test "a look back closes when another tab clears its hunt, even if the new try has as many steps" {
+  tab = open_game(replay(3, :open_sea, [:choose(:send), :swim_on, :choose(:send)]))
+  look_back(tab, 2)
+  expect tab.is_visible(button)
+  again = Saved { sea: 3, steps: [:choose(:keep(5)), :choose(:keep(6)), :choose(:send)] }
+  tab.store(:local, "game", json.encode(again))
+  expect text_of(tab, "#caption") == "Your hunt 1 of 10" and not tab.is_visible(button)
+}
