@@ -14,7 +14,7 @@ It's written in Stet, whose web pages are experimental. It has been tried only i
 - **Matching dice add up to a wave.** Three 5s make a wave of 15, which reaches the fish on every ledge up to 15. Four alike tip thin ice and five tip thick ice, which gets every fish.
 - **Keep one number and roll the other dice,** up to three times, or stop and send your best wave, whatever is picked. That's the set that catches most, and the tallest of those that tie. You can switch numbers between rolls. After the last roll, or with six alike, the wave goes by itself.
 - **The first roll or two are safe.** The rest are risky: if one adds no match, you lose the floe.
-- **Watch the tree.** Before each choice, the calf shows what it would do. Open a rule to see the choices that taught it, or a hunt on the scorecard to look back at its decisions.
+- **Watch the tree.** Before each choice, the calf shows what it would do. Open a rule to see the choices that taught it, or a hunt on the scorecard to look back at its decisions. From one of your own, you can teach again.
 
 The keys are 1 to 6 to pick, R to roll, S to send, N for next and P to start or pause the calf.
 
@@ -82,7 +82,9 @@ These are proved of the code in rules/, calf/ and saving.stet, for calls that re
 - **A wave collapses just when a risky roll adds no die to it.** Otherwise it goes just when you send it, after the third reroll, or with six alike. Unless it breaks on a reef, it gets the fish on the ledges that it reaches, or all of them if it tips the ice. No other set on the table would have caught more.
 - **A wave taller than 16 never catches a fish at a reef, and glacier ice never tips,** whoever hunts.
 - **A game stays in the water that it began in.** Every hunt of both halves has that water's kind of floe: neither a glacier nor a reef in the Open Sea, and each in turn in the Crossing. A game is saved with its water and opens in it, and a link to another water opens a game with none of the saved steps. Reading the water from a link is only tested.
-- **The score counts each hunt once.** A hunt can't be skipped, and one that's over stays as it ended.
+- **The score counts each hunt once.** A hunt can't be skipped, and one that's over stays as it ended for the rest of that try.
+- **A new try keeps your earlier hunts exactly as you played them.** It's in the same sea and water, at the chosen hunt's first roll, with none of the later hunts or the calf's.
+- **The calf remembers nothing from a hunt that was cleared.** A new try's lessons are just the choices in the hunts that were kept, and its tree is the one that they give. That the button chooses the hunt that you opened is only tested.
 - **Saving never loses a choice of yours from a game that's under way,** unless that game is given up, and the page gives one up only after a yes in a dialog. Nor does it take that game back to an earlier hunt, or to an earlier step of a hunt that isn't over. A game in another water doesn't count as the same game. Nothing else makes it refuse a save. That every save goes through this rule, that the dialog is about the right game, and that opening a save brings back each choice, are only tested.
 
 These are only tested:
@@ -90,12 +92,13 @@ These are only tested:
 - That each question and rule means what its words say. A model that goes by the words is tried on every set of six dice, and for the questions, on twenty floes each of the Open Sea, the Glacier and the Reef.
 - That a tie goes to the fixed order, which is compared with a list of every small allowed tree, and that the order of the lessons doesn't matter.
 - That a saved game comes back the same, and that one saved with any other tree opens in the same hunt with all of your choices. Two games that the first version saved are pinned, and so are the total scores of a hundred others. If those change, so do people's saved games.
+- That a new try is the very game that you had at that hunt's first roll, saved steps and all, so that it ends with the same tree, score and rank as a fresh game with the same choices. Also that a reload opens it, that a best stays, and that a second tab follows it and doesn't bring back the cleared hunts.
 - That an Open Sea game keeps the tree, score and rank that it had before there were waters. The pinned games are all in the Open Sea.
 - That a sea has the same ledges, fish, safe rolls and throws in every water.
 - That a game changes only its own water's best score. Each is stored under its own key.
 - That every sea gives the calf at least one lesson, that first rolls and rerolls are fair, and the odds and the final report.
 - That a branch is shown in full. Each branch of a tree with four questions is read back from the speech, the diagram's boxes and limbs, and the look back, along with the choices that taught its rule.
-- The rest of the page: its controls and keys, its text and figures, saving, choosing a water, and two tabs in one game or in two waters. In a window of 1366 by 768, that the buttons stay put and the scorecard shows whole. On the canvas, the wave's height, the words on the ledges, the ice and the reef, the reef's line, the glacier's wall, the coral, a wave that's too tall and its foam, and which fish are gold or gone.
+- The rest of the page: its controls and keys, its text and figures, saving, choosing a water, and two tabs in one game or in two waters. In a window of 1366 by 768, that the buttons stay put, the scorecard shows whole, and no orca crosses the picture's bottom edge as a wave goes or on the final screen. On the canvas, the wave's height, the words on the ledges, the ice and the reef, the reef's line, the glacier's wall, the coral, a wave that's too tall and its foam, and which fish are gold or gone.
 - That the lit branch's boxes and limbs are brighter than the rest. A page test can't see a style, so test/lit-branch.py reads a screenshot, and runs only with `--scripts`.
 
 The rest of the canvas and the styles were checked only by eye. The tests run the sound code, but nobody has listened to it.
