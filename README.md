@@ -68,24 +68,30 @@ At the end it's ranked by its average on 1,000 practice floes, which are the sam
 
 ## The rules that it keeps
 
-These are proved of the code in rules/, calf/ and saving.stet, for calls that return. No proof covers what the page draws, or which step a button takes.
+The rules below are proved of the code in rules/, calf/ and saving.stet (and app.stet, for the last one), unless it crashes or hangs. Two things that they all rely on are only tested:
+
+- **The page:** what it draws, which step a button takes, and how it reads a link.
+- **Getting a saved game back.** A reload, or a second tab, plays the game again from its saved steps. That this brings back the same hunts, lessons and score isn't proved, for a new try or for any other game.
+
+These are proved:
 
 - **The calf's rules come only from choices that you made.** The lessons are just the choices that were played in your hunts, in order. Every rule repeats at least one of them on its own branch, and no other allowed habit would repeat more.
 - **A rule never names a number that you didn't keep on its branch.** That the other habits have no number in their words is only tested.
-- **The same lessons always give the same tree.** A game's tree is a function of its lessons alone. Which tree wins a tie is only tested.
+- **The same lessons always give the same tree.** Nothing else in a game affects its tree. Which tree wins a tie is only tested.
 - **The tree is small, and the best of its size.** It has at most four questions, and at most three on a branch. No allowed tree within those limits repeats more of your choices, or as many with fewer questions.
-- **Each decision comes with the branch that it followed.** That branch is in the tree, has the answers that its questions give for those dice, and ends at the rule that made the choice. Every move in the calf's hunts is that choice, and the tree gives it again when you look back. How a question is answered, and showing the branch, are only tested.
-- **The calf always reaches a decision,** provided that the stack has room for a branch.
+- **Each decision comes with the branch that it followed.** That branch is in the tree, follows the calf's answers for those dice, and ends at the rule that made the choice. The calf always plays that choice, and a look back finds the same one. That its answers are right is only tested.
+- **The calf always reaches a decision,** unless the browser runs out of memory for following a branch.
 - **A habit keeps the set that suits it best:** the biggest, the tallest or the nearest to its number. A tie goes to the higher number.
 - **Nobody keeps a die that wasn't rolled,** whatever the tree. Each die shows what it landed on in one of that hunt's throws so far. A reroll leaves the kept dice as they were, and the others land as the next throw says. Drawing a sea's throws is only tested.
 - **The calf hunts alone.** Each half has ten hunts, which are the sea's own whatever you chose before. You can make any legal choice in the first half, and none in the second, when the lessons no longer change.
-- **A wave collapses just when a risky roll adds no die to it.** Otherwise it goes just when you send it, after the third reroll, or with six alike. Unless it breaks on a reef, it gets the fish on the ledges that it reaches, or all of them if it tips the ice. No other set on the table would have caught more.
+- **A wave collapses if a risky roll adds no die to it, and at no other time.** Otherwise it waits until you send it, make the third reroll, or have six alike. Unless it breaks on a reef, it gets the fish on the ledges that it reaches, or all of them if it tips the ice. No other set on the table would have caught more.
 - **A wave taller than 16 never catches a fish at a reef, and glacier ice never tips,** whoever hunts.
-- **A game stays in the water that it began in.** Every hunt of both halves has that water's kind of floe: neither a glacier nor a reef in the Open Sea, and each in turn in the Crossing. A game is saved with its water and opens in it, and a link to another water opens a game with none of the saved steps. Reading the water from a link is only tested.
+- **A game stays in the water that it began in.** Every hunt of both halves has that water's kind of floe: neither a glacier nor a reef in the Open Sea, and each in turn in the Crossing. A game is saved with its water and opens in it, and a link to another water opens a game with none of the saved steps.
 - **The score counts each hunt once.** A hunt can't be skipped, and one that's over stays as it ended for the rest of that try.
 - **A new try keeps your earlier hunts exactly as you played them.** It's in the same sea and water, at the chosen hunt's first roll, with none of the later hunts or the calf's.
-- **The calf remembers nothing from a hunt that was cleared.** A new try's lessons are just the choices in the hunts that were kept, and its tree is the one that they give. That the button chooses the hunt that you opened is only tested.
-- **Saving never loses a choice of yours from a game that's under way,** unless that game is given up, and the page gives one up only after a yes in a dialog. Nor does it take that game back to an earlier hunt, or to an earlier step of a hunt that isn't over. A game in another water doesn't count as the same game. Nothing else makes it refuse a save. That every save goes through this rule, that the dialog is about the right game, and that opening a save brings back each choice, are only tested.
+- **The calf remembers nothing from a hunt that was cleared.** A new try's lessons are just the choices in the hunts that were kept, and its tree is the one that they give.
+- **Saving never loses a choice of yours from a game that's under way,** or takes it back to an earlier hunt or an earlier step of an unfinished one, unless you give that game up. A game is under way from its first lesson until it's over, and the same sea in another water is another game. Any other save goes ahead, if the browser has room. That every save goes through this rule is only tested.
+- **A game under way is given up only after a yes in a dialog.** This is proved just for the game that the browser has saved, and that the dialog is about that game is only tested. A game that says it isn't saved has no such protection: "Go back to it" drops it without asking.
 
 These are only tested:
 
