@@ -54,10 +54,42 @@ pub fn new_game(tab: BrowserTab, water: Water) {
   choose(tab, water)
 }
 
+pub fn look_back(tab: BrowserTab, hunt: Int) { tab.click(css(".player li:nth-child({hunt}) button")) }
+
+pub fn teach_again_from(tab: BrowserTab, hunt: Int) {
+  look_back(tab, hunt)
+  push(tab, "Teach again from here")
+}
+
+pub fn crossing_best(tab: BrowserTab) -> Text {
+  tab.click("New game")
+  best = text_of(tab, ".crossing .best")
+  tab.click("Cancel")
+  best
+}
+
 pub fn text_of(tab: BrowserTab, selector: Str) -> Text { tab.texts(css(selector)).join(" | ") }
 
 pub fn catches(tab: BrowserTab, half: Str) -> Text {
   tab.texts(css("{half} button.slot")).map(slot => Text(slot.cut('/').0)).join(" ")
+}
+
+// The page shows a saved new try of `misled_in_hunt_7`, at the start of that hunt.
+pub fn expect_hunt_7_again(tab: BrowserTab) {
+  expect tab.count(css("dialog, #other-game")) == 0
+  expect text_of(tab, "#water, .sea, #caption") == "The Crossing | Sea 9 | Your hunt 7 of 10"
+  expect dice(tab) == "4 1 1 2 3 6" and tab.count(css(".dice [aria-pressed=true]")) == 0
+  expect catches(tab, ".player") == "12 0 8 14 7 7" and catches(tab, ".calf") == ""
+  expect text_of(tab, "#score") == "48 fish in all"
+  expect tab.texts(css(".node")) == [
+    "Are 4+ fish in reach?",
+    "yes Send the wave",
+    "no Is there a reef?",
+    "yes Keep 3s, or the nearest",
+    "no Keep the highest number",
+  ]
+  expect text_of(tab, ".legend li") == "13 choices fit | 0 exceptions | 2 of 4 questions used"
+  expect text_of(tab, "#speech") == "Here I'd keep one 6."
 }
 
 pub fn bottom_of(tab: BrowserTab, selector: Str) -> F64 {

@@ -121,6 +121,10 @@ pub fn taught_in_the_crossing() -> Game {
   taught_by_script(9, :crossing, "6S 33 6S 33S S 44S 666 333 6S 333")
 }
 
+pub fn misled_in_hunt_7() -> Game {
+  taught_by_script(9, :crossing, "6S 33 6S 33S S 44S 122 333 6S 333")
+}
+
 pub fn played_out(take game: Game) -> Game {
   var rest = game
   while rest.phase == :watching {

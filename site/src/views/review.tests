@@ -1,20 +1,16 @@
 import json
 import test_tabs { BrowserTab, css, wait }
-import ../driving { catches, dice, keep, open_game, open_sea, open_water, push, send, text_of }
+import ../driving {
+  catches, crossing_best, dice, expect_hunt_7_again, keep, look_back, open_game, open_sea,
+  open_water, push, send, teach_again_from, text_of,
+}
 import ../rules/game { replay }
-import ../rules/samples { played_out, taught_by_script, taught_carefully }
+import ../rules/samples { misled_in_hunt_7, played_out, taught_by_script, taught_carefully }
 import ../saving { Saved }
 
 with test_tabs
 
 const button = "Teach again from here"
-
-fn look_back(tab: BrowserTab, hunt: Int) { tab.click(css(".player li:nth-child({hunt}) button")) }
-
-fn teach_again_from(tab: BrowserTab, hunt: Int) {
-  look_back(tab, hunt)
-  push(tab, button)
-}
 
 // Each word is a hunt, with the numbers that are kept in it, and S for send.
 fn play(tab: BrowserTab, script: Str) {
@@ -25,17 +21,6 @@ fn play(tab: BrowserTab, script: Str) {
 
     push(tab, css("#swim-on"))
   }
-}
-
-fn crossing_best(tab: BrowserTab) -> Text {
-  tab.click("New game")
-  best = text_of(tab, ".crossing .best")
-  tab.click("Cancel")
-  best
-}
-
-fn misled_in_hunt_7() -> Game {
-  taught_by_script(9, :crossing, "6S 33 6S 33S S 44S 122 333 6S 333")
 }
 
 test "the look back at your own hunt offers to teach again, and those at the calf's or a rule don't" {
@@ -54,23 +39,6 @@ test "the look back at your own hunt offers to teach again, and those at the cal
     expect text_of(tab, "dialog button") == "Close"
     tab.click("Close")
   }
-}
-
-fn expect_hunt_7_again(tab: BrowserTab) {
-  expect tab.count(css("dialog, #other-game")) == 0
-  expect text_of(tab, "#water, .sea, #caption") == "The Crossing | Sea 9 | Your hunt 7 of 10"
-  expect dice(tab) == "4 1 1 2 3 6" and tab.count(css(".dice [aria-pressed=true]")) == 0
-  expect catches(tab, ".player") == "12 0 8 14 7 7" and catches(tab, ".calf") == ""
-  expect text_of(tab, "#score") == "48 fish in all"
-  expect tab.texts(css(".node")) == [
-    "Are 4+ fish in reach?",
-    "yes Send the wave",
-    "no Is there a reef?",
-    "yes Keep 3s, or the nearest",
-    "no Keep the highest number",
-  ]
-  expect text_of(tab, ".legend li") == "13 choices fit | 0 exceptions | 2 of 4 questions used"
-  expect text_of(tab, "#speech") == "Here I'd keep one 6."
 }
 
 test "one game is taught again three times, and the best of its scores stays" {
