@@ -2,6 +2,7 @@ import widgets/dialog
 import widgets/toasts
 import ./keys
 import ./rules/game { Game, hunts_per_half }
+import ./saving { Saved }
 import ./scene/pen { CanvasLettering, Lettering }
 import ./scene/scene { Scene }
 import ./session
@@ -18,6 +19,13 @@ with Lettering = CanvasLettering {}
 
 // No control gives up a saved game without asking.
 claim before session.save(given_up) { given_up is none or dialog.confirm returned true }
+
+// Nor does one give up the game on the table, saved or not. Only following another tab goes round.
+claim before session.leave_for(next) {
+  not Saved.of(session.game).is_in_the_way_of(next) or dialog.confirm returned true
+}
+
+claim never uses session.open except [session.leave_for, session.follow_other_tab]
 
 view Page() {
   <main class="game dark" on.keydown={keys.hear(event)}>

@@ -54,7 +54,9 @@ pub fn new_game(tab: BrowserTab, water: Water) {
   choose(tab, water)
 }
 
-pub fn look_back(tab: BrowserTab, hunt: Int) { tab.click(css(".player li:nth-child({hunt}) button")) }
+pub fn look_back(tab: BrowserTab, hunt: Int) {
+  tab.click(css(".player li:nth-child({hunt}) button"))
+}
 
 pub fn teach_again_from(tab: BrowserTab, hunt: Int) {
   look_back(tab, hunt)

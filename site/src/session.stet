@@ -146,13 +146,15 @@ fn open(take game: Game) {
   (@game, @picked, @reaction, @was_finished_earlier) = (game, none, none, false)
 }
 
-pub fn go_back_to_saved_game() { leave_for(opening_game(@saved.value, none) else return) }
+// Every button that puts another game on the table does it here.
+fn leave_for(take game: Game) { open(game) }
 
-fn leave_for(take game: Game) {
-  open(game)
+// Otherwise a reload would go back to the sea that the address names.
+fn forget_link() { router.replace("/") }
 
-  // Otherwise a reload would go back to the sea that the address names.
-  router.replace("/")
+pub fn go_back_to_saved_game() {
+  leave_for(opening_game(@saved.value, none) else return)
+  forget_link()
 }
 
 pub action start_over(water: Water) {
@@ -170,6 +172,7 @@ pub action start_over(water: Water) {
   }
 
   leave_for(Game(random_sea(), water))
+  forget_link()
   save(given_up: if left.is_under_way() { left } else { none })
 }
 
@@ -192,7 +195,7 @@ pub action teach_again(index: Int) {
   }
 
   if has_changed_since(left) { return }
-  open(again)
+  leave_for(again)
   save(given_up: if must_give_up { left } else { none })
 
   // The dice and their buttons were under the dialog, so they wait out a double click.
