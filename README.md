@@ -43,7 +43,7 @@ The browser keeps a best score for each water, and one game, with its water. A s
 
 A link such as `/?sea=3` gives a friend the same floes and dice, and `&water=glacier`, `reef` or `crossing` gives the water. No water, or an unknown one, means the Open Sea. Without a valid sea, the water is ignored.
 
-The same sea in another water is another game. If your saved game has a lesson in it and isn't over, any other game offers the way back to it, and asks before a move of yours replaces it. Until then, that other game isn't saved.
+The same sea in another water is another game. If your saved game has a lesson in it and isn't over, any other game offers the way back to it, and asks before a move of yours replaces it. Until then, that other game isn't saved. If it's under way too, "Go back to it" asks first, as New game does.
 
 A saved game's tree is learned again when it opens, so one from an earlier version may get another tree and score. It keeps your own hunts and lessons, and opens in the same hunt, with the calf's earlier hunts as today's tree plays them. A finished game stays finished, and opening it doesn't raise your best score, even if the game now scores more. It counts only if its water has no best score at all.
 
@@ -91,7 +91,7 @@ These are proved:
 - **A new try keeps your earlier hunts exactly as you played them.** It's in the same sea and water, at the chosen hunt's first roll, with none of the later hunts or the calf's.
 - **The calf remembers nothing from a hunt that was cleared.** A new try's lessons are just the choices in the hunts that were kept, and its tree is the one that they give.
 - **Saving never loses a choice of yours from a game that's under way,** or takes it back to an earlier hunt or an earlier step of an unfinished one, unless you give that game up. A game is under way from its first lesson until it's over, and the same sea in another water is another game. Any other save goes ahead, if the browser has room. That every save goes through this rule is only tested.
-- **A game under way is given up only after a yes in a dialog.** This is proved just for the game that the browser has saved, and that the dialog is about that game is only tested. A game that says it isn't saved has no such protection: "Go back to it" drops it without asking.
+- **A game under way is given up only after a yes in a dialog.** That goes for the game that the browser has saved, and for the one on the table, saved or not, whichever button swaps it for another. That the dialog is about that game is only tested.
 
 These are only tested:
 

@@ -129,6 +129,7 @@ test "the saved game's calf waits for its cue, even if the one that's left was p
   tab.store(:local, "game", json.encode(Saved.of(taught_carefully(3))))
   tab.click("Let the calf hunt")
   tab.click("Go back to it")
+  tab.click("Leave it")
   wait(3s)
   expect dice(tab) == "2 6 2 2 1 4"
 }

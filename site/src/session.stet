@@ -152,7 +152,21 @@ fn leave_for(take game: Game) { open(game) }
 // Otherwise a reload would go back to the sea that the address names.
 fn forget_link() { router.replace("/") }
 
-pub fn go_back_to_saved_game() {
+pub action go_back_to_saved_game() {
+  skip if running
+
+  left = Saved.of(@game)
+  if left.is_under_way() {
+    is_sure = await dialog.confirm(
+      "Leave this game?",
+      detail: "It isn't saved, so you'll lose it if you go back to the other one.",
+      accept: "Leave it",
+      decline: "Keep playing",
+      is_destructive: true,
+    )
+    if not is_sure or has_changed_since(left) { return }
+  }
+
   leave_for(opening_game(@saved.value, none) else return)
   forget_link()
 }

@@ -1,6 +1,6 @@
 // What a yes gives up, with one tab or two.
 import json
-import test_tabs { BrowserTab, css }
+import test_tabs { BrowserTab, css, wait }
 import ./driving { dice, open_game, open_sea, push, send, teach_again_from, text_of }
 import ./rules/samples { misled_in_hunt_7, played_out }
 
@@ -39,7 +39,18 @@ test "going back to the saved game asks before it drops a try, but not a game wi
   expect place(tab) == sea_3_sent and tab.count(css("dialog")) == 0
 }
 
-test "nor does it ask about a finished game" {
+test "backing out of that changes nothing, though a calf that was hunting stays paused" {
+  tab = open_game(misled_in_hunt_7())
+  tab.store(:local, "game", json.encode(Saved { sea: 3, steps: [:choose(:send)] }))
+  (screen, stored) = (tab.screen(), tab.stored(:local, "game"))
+  tab.click("Let the calf hunt")
+  tab.click("Go back to it")
+  if each(true, false) { tab.press("escape") } else { tab.click("Keep playing") }
+  wait(3s)
+  expect tab.screen() == screen and tab.stored(:local, "game") == stored
+}
+
+test "going back asks nothing about a finished game" {
   tab = open_game(played_out(misled_in_hunt_7()))
   tab.store(:local, "game", json.encode(Saved { sea: 3, steps: [:choose(:send)] }))
   push(tab, "Go back to it")
