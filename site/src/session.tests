@@ -1,8 +1,11 @@
 // What a yes gives up, with one tab or two.
 import json
 import test_tabs { BrowserTab, css, wait }
-import ./driving { dice, open_game, open_sea, push, send, teach_again_from, text_of }
-import ./rules/samples { misled_in_hunt_7, played_out }
+import ./driving {
+  crossing_best, dice, expect_hunt_7_again, keep, look_back, new_game, open_game, open_sea,
+  open_water, push, send, teach_again_from, text_of,
+}
+import ./rules/samples { misled_in_hunt_7, played_out, taught_by_script }
 
 with test_tabs
 
@@ -65,4 +68,76 @@ test "a yes to teach an unsaved try again leaves the saved game alone" {
   expect place(tab) == "The Crossing | Sea 9 | Your hunt 4 of 10 | 20"
   expect dice(tab) == "1 6 4 3 2 2" and tab.has_text(css("#other-game"), "isn't saved")
   expect tab.stored(:local, "game") == `{"sea":3,"water":"open_sea","steps":[{"choose":"send"}]}`
+}
+
+// Two tabs in one game, whose calf is hunting in the first.
+fn open_hunting_pair() -> (BrowserTab, BrowserTab) {
+  (first, second) = (open_game(misled_in_hunt_7()), open_water(9, :crossing))
+  first.click("Let the calf hunt")
+  (first, second)
+}
+
+test "a yes to teach again starts the try in both tabs, however far the calf got meanwhile" {
+  set_time_limit(240s)
+  (first, second) = open_hunting_pair()
+  teach_again_from(second, 7)
+  is_skipped = each(false, true)
+  if is_skipped { first.click("Skip to end") }
+  wait(3s)
+  push(second, "Teach again")
+  for tab in [first, second] { expect_hunt_7_again(tab) }
+  wait(5s)
+  for tab in [first, second] {
+    expect_hunt_7_again(tab)
+    tab.reload()
+    expect_hunt_7_again(tab)
+  }
+
+  expect crossing_best(second) == if is_skipped { "Your best: 90" } else { "" }
+}
+
+test "the look back that offers it stays open while that calf hunts" {
+  set_time_limit(120s)
+  (_, second) = open_hunting_pair()
+  look_back(second, 7)
+  wait(3s)
+  expect second.is_visible("Teach again from here")
+}
+
+const lapse = "Nothing happened, because the game changed in another tab."
+
+test "a yes lapses if another tab made a choice meanwhile, and the page says why" {
+  set_time_limit(120s)
+  first = open_game(taught_by_script(9, :crossing, "6S 33 6S 33S S 44S 122 333"))
+  second = open_water(9, :crossing)
+  teach_again_from(second, 7)
+  keep(first, 6)
+  push(second, "Teach again")
+  for tab in [first, second] {
+    expect place(tab) == "The Crossing | Sea 9 | Your hunt 9 of 10 | 50"
+    expect dice(tab) == "6 4 6 4 3 6"
+  }
+
+  expect second.is_visible(lapse) and not first.is_visible(lapse)
+}
+
+test "a new game stays saved while the old one's calf hunts on, and that tab says it isn't saved" {
+  set_time_limit(240s)
+  (first, second) = open_hunting_pair()
+  new_game(second, :reef)
+  wait(each(0s, 9s))
+  push(second, "Start over")
+  fresh = place(second)
+  expect fresh.starts_with("The Reef") and fresh.ends_with("Your hunt 1 of 10 | 0")
+  wait(5s)
+  for is_skipped in [false, true] {
+    if is_skipped { first.click("Skip to end") }
+    expect first.has_text(css("#other-game"), "This game isn't saved")
+    expect second.count(css("#other-game")) == 0
+    second.reload()
+    expect place(second) == fresh
+  }
+
+  push(first, "Go back to it")
+  expect place(first) == fresh
 }
