@@ -109,3 +109,37 @@ pub fn opening_game(saved: Saved, linked: Link?) -> Game? {
 
   replay(try saved.sea, saved.water, saved.steps)
 }
+
+// However far the calf gets while the player is being asked, a yes still makes room.
+pub proof fn calf_never_cancels_a_yes(asked: Saved, calf_steps: [Step], found: Saved, next: Game) {
+  require calf_steps.all(step => step is :let_calf_choose | :swim_on)
+  require found.sea == asked.sea and found.water == asked.water
+  require found.steps == asked.steps + calf_steps
+
+  claim found.after_recording(next, asked) == Saved.of(next)
+}
+
+// Whatever game holds the save, it's still there after a step of any tab's calf, with the same
+// choices. If it's a game or a new try that's still being taught, it isn't touched at all.
+pub proof fn calf_never_brings_a_game_back(saved: Saved, game: Game, step: Step) {
+  require saved.sea is not none and game.phase == :watching
+
+  claim if after_step(game, step) is some(later) {
+    now = saved.after_recording(later, none)
+    now.sea == saved.sea
+      and now.water == saved.water
+      and now.steps.filter(it => it is :choose(_)) == saved.steps.filter(it => it is :choose(_))
+      and (now == saved or saved.steps.count(it => it == :swim_on) >= 10)
+  }
+}
+
+spec fn Saved.after_recording(self, game: Game, given_up: Saved?) -> Saved {
+  var saved = copy self
+  _ = saved.record(game, given_up) catch InTheWay(_) { return self }
+  saved
+}
+
+spec fn after_step(game: Game, step: Step) -> Game? {
+  var later = copy game
+  if later.apply(step) { later } else { none }
+}

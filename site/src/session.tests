@@ -141,3 +141,76 @@ test "a new game stays saved while the old one's calf hunts on, and that tab say
   push(first, "Go back to it")
   expect place(first) == fresh
 }
+
+type Question = teach_again | start_over | replace_it | go_back
+
+// Opens a question about the saved game, or about going back to it, and returns the button that
+// says yes.
+fn ask(tab: BrowserTab, question: Question) -> Str {
+  match question {
+    :teach_again => {
+      teach_again_from(tab, 7)
+      "Teach again"
+    }
+    :start_over => {
+      new_game(tab, :reef)
+      "Start over"
+    }
+    :replace_it => {
+      tab.visit("/?sea=3")
+      send(tab)
+      "Replace it"
+    }
+    :go_back => {
+      hunting = tab.stored(:local, "game")
+      tab.store(:local, "game", json.encode(Saved { sea: 3, steps: [:choose(:send)] }))
+      tab.reload()
+      tab.store(:local, "game", hunting)
+      tab.click("Go back to it")
+      "Leave it"
+    }
+  }
+}
+
+test "no yes is undone by the steps that another tab's calf takes, heard or not" {
+  set_time_limit(480s)
+  question = each(Question.all)
+  taught = misled_in_hunt_7()
+  tab = open_game(taught)
+  yes = ask(tab, question)
+  steps = played_out(taught).steps
+  (taken, is_heard) =
+    each((taught.steps.size + 1, false), (steps.size - 1, true), (steps.size, false))
+  tab.store(
+    :local,
+    "game",
+    json.encode(Saved { ..Saved.of(taught), steps: steps[..taken] }),
+    is_heard: is_heard,
+  )
+  push(tab, yes)
+  shown = place(tab)
+  match question {
+    :teach_again => expect_hunt_7_again(tab)
+    :start_over => expect shown.starts_with("The Reef")
+    :replace_it => expect shown == sea_3_sent
+    :go_back => expect shown.starts_with("The Crossing | Sea 9")
+  }
+
+  expect tab.count(css("#other-game")) == 0 and not tab.is_visible(lapse)
+  tab.visit("/")
+  expect place(tab) == shown
+}
+
+test "a yes never gives up a new try or a choice that another tab made meanwhile" {
+  set_time_limit(480s)
+  question = each(Question.teach_again, Question.start_over, Question.replace_it)
+  taught = taught_by_script(9, :crossing, "6S 33 6S 33S S 44S 122 333")
+  tab = open_game(taught)
+  yes = ask(tab, question)
+  steps = each(taught.taught_again_from(3).steps, taught.steps + [Step.choose(:keep(6))])
+  theirs = json.encode(Saved { ..Saved.of(taught), steps })
+  tab.store(:local, "game", theirs)
+  push(tab, yes)
+  expect tab.stored(:local, "game") == theirs
+  expect tab.is_visible(if question == :replace_it { "Go back to it" } else { lapse })
+}
