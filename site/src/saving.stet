@@ -22,7 +22,7 @@ pub fn Saved.of(game: Game) -> Saved {
 pub fn Saved.is_under_way(self) -> Bool {
   @sea is not none
     and @steps.count(step => step is :choose(_)) > 0
-    and @steps.count(step => step == :swim_on) < 2 * hunts_per_half
+    and @hunts_left_behind() < 2 * hunts_per_half
 }
 
 // The steps that are the same whatever the tree: the player's choices, and the end of each hunt.
@@ -30,6 +30,25 @@ fn Saved.course(self) -> List<Step> {
   claim result == @steps.filter(step => step is :choose(_) | :swim_on)
 
   @steps.filter(step => step != :let_calf_choose)
+}
+
+fn Saved.choices(self) -> List<Step> {
+  claim result == @steps.filter(step => step is :choose(_))
+
+  @steps.filter(step => step is :choose(_))
+}
+
+// The player's choices settle everything else, so the pod and the calf can go on, and it's still
+// the same game. With one choice more or less, it's another.
+pub fn Saved.is_same_game_as(self, other: Saved) -> Bool {
+  @sea == other.sea and @water == other.water and @choices() == other.choices()
+}
+
+fn Saved.hunts_left_behind(self) -> Int { @steps.count(step => step == :swim_on) }
+
+// Handing over is the player's last step, and any after that are the calf's.
+fn Saved.has_calf_begun(self) -> Bool {
+  @steps.has(:let_calf_choose) or @hunts_left_behind() > hunts_per_half
 }
 
 // How many steps the calf has taken in the hunt that's on the table.
@@ -54,7 +73,9 @@ pub data InTheWay {}
 
 // `given_up` is a game that the player has agreed to lose.
 pub fn Saved.record(edit self, game: Game, given_up: Saved?) {
-  spec is_wanted = (old self).is_under_way() and not (old self).lives_on_in(given_up)
+  spec is_agreed = given_up is some(left) and (old self).is_same_game_as(left)
+  spec is_wanted = (old self).is_under_way() and not is_agreed
+  spec would_bring_back = Saved.of(game).has_calf_begun() and (old self).shuts_out_calf_of(game)
 
   // The calf's place in a hunt that isn't over would go back.
   spec would_rewind = not game.hunt.is_over()
@@ -64,13 +85,24 @@ pub fn Saved.record(edit self, game: Game, given_up: Saved?) {
   // A game that's under way never loses a choice or a hunt, unless the player has given it up.
   claim if is_wanted { (old self).lives_on_in(self) }
 
-  // Nor is it rewound. Nothing else stops a game from being saved in full.
-  claim succeeds == (not is_wanted or ((old self).lives_on_in(Saved.of(game)) and not would_rewind))
+  // Nor is it rewound, and a calf can't save over any other game. Nothing else stops a game from
+  // being saved in full.
+  spec would_lose = is_wanted and (would_rewind or not (old self).lives_on_in(Saved.of(game)))
+  claim succeeds == (is_agreed or not (would_lose or would_bring_back))
   claim self == if succeeds { Saved.of(game) } else { old self }
 
-  is_given_up = given_up is some(left) and @is_start_of(left)
-  if @is_in_the_way_of(game) and not is_given_up { fail InTheWay {} }
-  self = Saved.of(game)
+  played = Saved.of(game)
+  is_given_up = given_up is some(left) and @is_same_game_as(left)
+  is_shut_out = played.has_calf_begun() and @shuts_out_calf_of(game)
+  if (@is_in_the_way_of(game) or is_shut_out) and not is_given_up { fail InTheWay {} }
+  self = played
+}
+
+// A game is saved when it's handed over. So if another holds the save now, even one that has no
+// lesson or is finished, the player has left this one, and its calf mustn't bring it back.
+pub fn Saved.shuts_out_calf_of(self, game: Game) -> Bool {
+  is_this_game = @is_same_game_as(Saved.of(game)) and @hunts_left_behind() >= hunts_per_half
+  game.phase != :teaching and @sea is not none and not is_this_game
 }
 
 pub fn Saved.is_in_the_way_of(self, game: Game) -> Bool {

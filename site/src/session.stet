@@ -2,6 +2,7 @@
 import router
 import storage
 import widgets/dialog
+import widgets/toasts
 import ./calf/reaction { Reaction, react }
 import ./calf/tree { Decision }
 import ./rules/dice { Face, Wave, wave_of }
@@ -19,8 +20,13 @@ pub var game = opening_game(@saved.value, link()) else Game(random_sea(), :open_
 // This game was already over when the page loaded.
 pub var was_finished_earlier = @game.phase == :finished
 
-// The browser keeps one game. This is that game, if saving this tab's would lose it.
-pub live other_game: Saved? = if @saved.value.is_in_the_way_of(@game) { @saved.value } else { none }
+// The browser keeps one game. This is that game, if it keeps this tab's from being saved.
+pub live other_game: Saved? = if @saved.value.is_in_the_way_of(@game)
+    or @saved.value.shuts_out_calf_of(@game) {
+  @saved.value
+} else {
+  none
+}
 
 // The number that the player has picked out to keep. It's no lesson until they roll.
 pub var picked: Face? = none
@@ -92,7 +98,8 @@ pub action press(step: Step) {
 
 // Returns false if the player keeps the other game, or another tab changes this one meanwhile.
 fn make_room() -> Bool {
-  other = copy @other_game else return true
+  other = copy @saved.value
+  if not other.is_in_the_way_of(@game) { return true }
   before = Saved.of(@game)
   is_sure = await dialog.confirm(
     "Replace your saved game?",
@@ -101,7 +108,7 @@ fn make_room() -> Bool {
     decline: "Keep it",
     is_destructive: true,
   )
-  if not is_sure or Saved.of(@game) != before { return false }
+  if not is_sure or not is_still_playing(before) { return false }
   save(given_up: other)
   true
 }
@@ -113,13 +120,27 @@ pub fn advance_calf() {
 
 // Catches up with other tabs. Saving can't tell a new try from a game that's behind, so a tab that
 // had missed one would bring back the hunts that it cleared.
-fn has_changed_since(seen: Saved) -> Bool {
+fn was_behind() -> Bool {
+  seen = Saved.of(@game)
   @saved.read_again()
   Saved.of(@game) != seen
 }
 
+// Catches up too, before a press or a yes that was about `seen` takes effect. That lapses if
+// another tab has changed the player's choices, and the page says so.
+fn is_still_playing(seen: Saved) -> Bool {
+  @saved.read_again()
+  if Saved.of(@game).is_same_game_as(seen) { return true }
+  toasts.show(
+    "Nothing happened, because the game changed in another tab.",
+    kind: :warning,
+    duration: 10s,
+  )
+  false
+}
+
 fn take_step(step: Step) {
-  if has_changed_since(Saved.of(@game)) { return }
+  if was_behind() { return }
   before = copy @game.tree
   if not @game.apply(step) { return }
   if step == :swim_on { (@picked, @reaction) = (none, none) }
@@ -164,7 +185,7 @@ pub action go_back_to_saved_game() {
       decline: "Keep playing",
       is_destructive: true,
     )
-    if not is_sure or has_changed_since(left) { return }
+    if not is_sure or not is_still_playing(left) { return }
   }
 
   leave_for(opening_game(@saved.value, none) else return)
@@ -182,7 +203,7 @@ pub action start_over(water: Water) {
       accept: "Start over",
       decline: "Keep playing",
     )
-    if not is_sure { return }
+    if not is_sure or not is_still_playing(left) { return }
   }
 
   leave_for(Game(random_sea(), water))
@@ -196,7 +217,8 @@ pub action teach_again(index: Int) {
 
   left = Saved.of(@game)
   again = @game.taught_again_from(index)
-  must_give_up = left.is_in_the_way_of(again)
+  if not is_still_playing(left) { return }
+  must_give_up = Saved.of(@game).is_in_the_way_of(again)
   if must_give_up {
     is_sure = await dialog.confirm(
       "Teach again from your hunt {index + 1}?",
@@ -205,10 +227,9 @@ pub action teach_again(index: Int) {
       decline: "Keep playing",
       is_destructive: true,
     )
-    if not is_sure { return }
+    if not is_sure or not is_still_playing(left) { return }
   }
 
-  if has_changed_since(left) { return }
   leave_for(again)
   save(given_up: if must_give_up { left } else { none })
 

@@ -214,3 +214,15 @@ test "a yes never gives up a new try or a choice that another tab made meanwhile
   expect tab.stored(:local, "game") == theirs
   expect tab.is_visible(if question == :replace_it { "Go back to it" } else { lapse })
 }
+
+test "a yes gives up a game whose last choices couldn't be saved" {
+  tab = open_sea(3)
+  keep(tab, 6)
+  tab.set_storage_full(true)
+  send(tab)
+  tab.set_storage_full(false)
+  new_game(tab, :reef)
+  push(tab, "Start over")
+  tab.reload()
+  expect text_of(tab, "#water") == "The Reef"
+}

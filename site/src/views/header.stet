@@ -38,8 +38,9 @@ pub view Header() {
       <Icon name={icons.rotate_ccw}/> <span class="wide-only">"New game"</span>
     </button>
     if session.other_game is some(other) and other.sea is some(sea) {
+      which = if other.is_under_way() { "one under way" } else { "a newer one" }
       <p id="other-game">
-        "This game isn't saved, because you have one under way in sea {sea} in the {other.water.title}."
+        "This game isn't saved, because you have {which} in sea {sea} in the {other.water.title}."
         <button on.click={go_back()}>"Go back to it"</button>
       </p>
     }

@@ -24,11 +24,13 @@ fn teach_again(index: Int) {
 }
 
 pub view Review(game: Game) {
-  live steps = game.steps
+  live own_hunts = game.hunts_by(:player)
+  live hunter = game.hunter()
 
-  // Another tab can move the game on or teach it again, and what's open may then be gone.
+  // Another tab can teach more or teach again, and what's open may then be gone. Its calf only adds
+  // hunts, so that can go on behind the dialog.
   task close_when_stale {
-    restart on @steps
+    restart on @own_hunts, @hunter
 
     @subject = none
   }
