@@ -226,3 +226,18 @@ test "a yes gives up a game whose last choices couldn't be saved" {
   tab.reload()
   expect text_of(tab, "#water") == "The Reef"
 }
+
+test "a move in another tab in the same sea doesn't drop a try that was never saved" {
+  set_time_limit(120s)
+  tab = open_unsaved_try()
+  other = open_water(9, :crossing)
+  send(other)
+  push(other, "Replace it")
+  expect place(tab) == "The Crossing | Sea 9 | Your hunt 7 of 10 | 48"
+  expect tab.has_text(css("#other-game"), "isn't saved")
+
+  push(tab, "Go back to it")
+  push(tab, "Leave it")
+  push(other, "Next floe")
+  expect place(tab) == place(other) and text_of(tab, "#caption") == "Your hunt 2 of 10"
+}
