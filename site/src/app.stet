@@ -20,12 +20,18 @@ with Lettering = CanvasLettering {}
 // No control gives up a saved game without asking.
 claim before session.save(given_up) { given_up is none or dialog.confirm returned true }
 
-// Nor does one give up the game on the table, saved or not. Only following another tab goes round.
+// Nor does one give up the game on the table, saved or not.
 claim before session.leave_for(next) {
   not Saved.of(session.game).is_in_the_way_of(next) or dialog.confirm returned true
 }
 
 claim never uses session.open except [session.leave_for, session.follow_other_tab]
+
+// Nor does following another tab, if that tab can't have asked about this game.
+claim before session.open(next) {
+  not (session.is_only_here and Saved.of(session.game).is_in_the_way_of(next))
+    or dialog.confirm returned true
+}
 
 view Page() {
   <main class="game dark" on.keydown={keys.hear(event)}>

@@ -20,6 +20,9 @@ pub var game = opening_game(@saved.value, link()) else Game(random_sea(), :open_
 // This game was already over when the page loaded.
 pub var was_finished_earlier = @game.phase == :finished
 
+// This game is a new try that has never been saved, so no other tab knows of it.
+pub var is_only_here = false
+
 // The browser keeps one game. This is that game, if it keeps this tab's from being saved.
 pub live other_game: Saved? = if @saved.value.is_in_the_way_of(@game)
     or @saved.value.shuts_out_calf_of(@game) {
@@ -154,7 +157,12 @@ fn take_step(step: Step) {
 // If another game is in the way, this one stays unsaved, and the page says so.
 fn save(given_up: Saved? = none) {
   played = @game
-  @saved.change(it => it.record(played, given_up)) catch InTheWay(_) { @saved.read_again() }
+  @saved.change(it => it.record(played, given_up)) catch InTheWay(_) {
+    @saved.read_again()
+    return
+  }
+
+  @is_only_here = false
 }
 
 fn follow_other_tab() {
@@ -165,6 +173,7 @@ fn follow_other_tab() {
 
 fn open(take game: Game) {
   (@game, @picked, @reaction, @was_finished_earlier) = (game, none, none, false)
+  @is_only_here = false
 }
 
 // Every button that puts another game on the table does it here.
@@ -231,6 +240,7 @@ pub action teach_again(index: Int) {
   }
 
   leave_for(again)
+  @is_only_here = true
   save(given_up: if must_give_up { left } else { none })
 
   // The dice and their buttons were under the dialog, so they wait out a double click.
