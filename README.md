@@ -45,7 +45,7 @@ A link such as `/?sea=3` gives a friend the same floes and dice, and `&water=gla
 
 The same sea in another water is another game. If your saved game has a lesson in it and isn't over, any other game offers the way back to it, and asks before a move of yours replaces it. Until then, that other game isn't saved. If it's under way too, "Go back to it" asks first, as New game does.
 
-Two tabs in the same sea and water play one game. A yes is about the game with the choices that it had when you were asked, however far a calf in another tab gets meanwhile. If another tab makes or clears a choice in the game on your table, the yes lapses, and the page says why nothing happened. If it does that to the saved game that you agreed to replace, that game stays saved, and yours doesn't replace it.
+Two tabs in the same sea and water play one game, though a try that has never been saved stays in its own tab, if following the other would lose any of it. A yes is about the game with the choices that it had when you were asked, however far a calf in another tab gets meanwhile. If another tab makes or clears a choice in the game on your table, the yes lapses, and the page says why nothing happened. If it does that to the saved game that you agreed to replace, that game stays saved, and yours doesn't replace it.
 
 A calf's steps save only the game that's already saved. So if you give up a game while its calf is hunting in another tab, that calf can go on, but its tab says that the game isn't saved. The new game stays saved, even before its first lesson or once it's over. The browser has no lock on its storage, so if two tabs save within a few milliseconds of each other, one of the saves can still be lost.
 

@@ -166,9 +166,9 @@ fn save(given_up: Saved? = none) {
 }
 
 fn follow_other_tab() {
-  if @saved.value.is_in(@game.sea, @game.water) {
-    open(replay(@game.sea, @game.water, @saved.value.steps))
-  }
+  if not @saved.value.is_in(@game.sea, @game.water) { return }
+  theirs = replay(@game.sea, @game.water, @saved.value.steps)
+  if not (@is_only_here and Saved.of(@game).is_in_the_way_of(theirs)) { open(theirs) }
 }
 
 fn open(take game: Game) {
