@@ -5,7 +5,7 @@ A keep-and-reroll dice game. You hunt ten ice floes while a young orca watches, 
 It's written in Stet, whose web pages are experimental. It has been tried only in Chromium.
 
     stet run --watch    # serves it at http://127.0.0.1:8080 (needs Node 22.15 or later)
-    stet test --scripts # the page tests need Chromium, and the script needs Python 3
+    stet test --scripts # the page tests need Chromium, and the scripts need Python 3.10 too
     stet prove
     stet release        # writes the site to site/dist, to be served at the top of a site
 
@@ -111,12 +111,13 @@ These are only tested:
 - That a branch is shown in full. Each branch of a tree with four questions is read back from the speech, the diagram's boxes and limbs, and the look back, along with the choices that taught its rule.
 - The rest of the page: its controls and keys, its text and figures, saving, choosing a water, and two tabs in one game or in two waters. In a window of 1366 by 768, that the buttons stay put, the scorecard shows whole, and no orca crosses the picture's bottom edge as a wave goes or on the final screen. On the canvas, the wave's height, the words on the ledges, the ice and the reef, the reef's line, the glacier's wall, the coral, a wave that's too tall and its foam, and which fish are gold or gone.
 - That the lit branch's boxes and limbs are brighter than the rest. A page test can't see a style, so test/lit-branch.py reads a screenshot, and runs only with `--scripts`.
+- That the page keeps its own colors in high contrast, on white and on black. test/high-contrast.py has Chromium force its colors, and compares every element's, and pictures of the tree and the ranks, with the usual ones. That the usual dots and the marked rank are plain to see was checked only by eye.
 
 The rest of the canvas and the styles were checked only by eye. The tests run the sound code, but nobody has listened to it.
 
 ## The code
 
-Everything is in site/src, apart from the one script in test/.
+Everything is in site/src, apart from the scripts in test/.
 
 | | |
 |-|-|

@@ -2,8 +2,10 @@
 
 @palette { color: #2fb6d0 }
 
-/* The page is always a polar night, whatever the device prefers. */
+/* The page is always a polar night, whatever the device prefers. It keeps its colors in high
+   contrast too, since they show the calf's branch, its rank and much else. */
 :root {
+  forced-color-adjust: none;
   --radius: 12px;
   --font-size: 15px;
   --font-sans: ui-rounded, "Avenir Next", "Segoe UI", Arial, sans-serif;

@@ -1,5 +1,4 @@
 """Drives the built page in Chromium, for what a page test can't set or see."""
-import base64
 import contextlib
 import functools
 import http.server
@@ -55,15 +54,21 @@ class Tab:
 
     def click(self, selector):
         self.wait_for(selector)
-        self.run(f"document.querySelector({selector!r}).click()")
+        self.run(f"document.querySelector({selector!r}).scrollIntoView({{block: 'nearest'}})")
+        box = self.box(selector)
+        for kind in ["mousePressed", "mouseReleased"]:
+            self.call("Input.dispatchMouseEvent", type=kind, button="left", clickCount=1,
+                      x=box["x"] + box["width"] / 2, y=box["y"] + box["height"] / 2)
+
+    def box(self, selector):
+        box = self.run(f"document.querySelector({selector!r}).getBoundingClientRect().toJSON()")
+        return {side: box[side] for side in ["x", "y", "width", "height"]}
 
     def texts(self, selector):
         return self.run(f"[...document.querySelectorAll({selector!r})].map(it => it.textContent)")
 
     def screenshot(self, selector):
-        box = self.run(f"document.querySelector({selector!r}).getBoundingClientRect().toJSON()")
-        clip = {side: box[side] for side in ["x", "y", "width", "height"]}
-        return base64.b64decode(self.call("Page.captureScreenshot", clip={**clip, "scale": 1})["data"])
+        return self.call("Page.captureScreenshot", clip={**self.box(selector), "scale": 1})["data"]
 
 
 @contextlib.contextmanager

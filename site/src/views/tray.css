@@ -3,7 +3,7 @@
 
 .dice { display: grid; grid-template-columns: repeat(6, 1fr); gap: 10px; flex: 1 1 320px; max-width: 420px }
 .dice.lost { --held: var(--risk) }
-.dice button { display: block; padding: 0; opacity: 1; border-radius: 22%; transition: translate 150ms }
+.dice button { display: block; padding: 0; background: none; color: inherit; opacity: 1; border-radius: 22%; transition: translate 150ms }
 .dice button:enabled:hover { translate: 0 -3px }
 .dice button[aria-pressed="true"], .dice button[aria-pressed="true"]:hover { translate: 0 -8px }
 .dice span { display: block; border-radius: 22%; box-shadow: 0 4px 0 #0006; animation: tumble 400ms ease-out }
@@ -39,7 +39,7 @@
 #play { background: var(--peach) }
 .pace { display: flex; gap: 6px }
 .pace button { min-height: 44px }
-.pace [aria-pressed="true"] { border-color: var(--peach); color: var(--peach) }
+.pace [aria-pressed="true"] { border-color: var(--peach); background: var(--line); color: var(--peach) }
 
 @media (max-width: 600px) {
   .tray { padding: 18px 12px 12px }
