@@ -226,3 +226,41 @@ test "a look back closes when another tab clears its hunt, even if the new try h
   tab.store(:local, "game", json.encode(again))
   expect text_of(tab, "#caption") == "Your hunt 1 of 10" and not tab.is_visible(button)
 }
+
+fn expect_hunt_in_view(tab: BrowserTab, height: F64) {
+  boxes = tab.bounding_boxes(css("canvas, .dice button, #roll, #send"))
+  expect boxes.size == 9 and boxes.all(box => box.y >= 0.0 and box.y + box.height <= height)
+}
+
+fn scroll_to_scorecard(tab: BrowserTab) {
+  tab.scroll_by(css(".scorecard"), 0.0, 2000.0)
+  wait(500ms)
+  expect tab.bounding_box(css("canvas")).y < 0.0
+}
+
+test "on a phone, a new try starts with the floe, the dice and their buttons in view" {
+  set_time_limit(120s)
+  tab = open_game(played_out(misled_in_hunt_7()))
+  tab.resize(390, 664)
+  scroll_to_scorecard(tab)
+  teach_again_from(tab, 7)
+  expect_hunt_in_view(tab, 664.0)
+
+  scroll_to_scorecard(tab)
+  teach_again_from(tab, 4)
+  push(tab, "Teach again")
+  expect_hunt_in_view(tab, 664.0)
+}
+
+test "closing the look back or backing out doesn't scroll" {
+  tab = open_game(misled_in_hunt_7())
+  tab.resize(390, 664)
+  scroll_to_scorecard(tab)
+  place = tab.bounding_box(css("canvas")).y
+  look_back(tab, 7)
+  push(tab, "Close")
+  expect tab.bounding_box(css("canvas")).y == place
+  teach_again_from(tab, 7)
+  push(tab, "Keep playing")
+  expect tab.bounding_box(css("canvas")).y == place
+}
