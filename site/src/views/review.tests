@@ -1,7 +1,7 @@
 import json
 import test_tabs { BrowserTab, css, wait }
 import ../driving {
-  catches, crossing_best, dice, expect_hunt_7_again, keep, look_back, open_game, open_sea,
+  catches, choose, crossing_best, dice, expect_hunt_7_again, keep, look_back, open_game, open_sea,
   open_water, push, send, teach_again_from, text_of,
 }
 import ../rules/game { replay }
@@ -250,6 +250,27 @@ test "on a phone, a new try starts with the floe, the dice and their buttons in 
   teach_again_from(tab, 4)
   push(tab, "Teach again")
   expect_hunt_in_view(tab, 664.0)
+}
+
+test "so does any game that's started from further down the page, in any window that has room" {
+  set_time_limit(240s)
+  (width, height) = each((320, 480), (800, 640), (1280, 600))
+  start = each("try", "try after a yes", "new calf")
+  game = misled_in_hunt_7()
+  tab = open_game(if start == "try after a yes" { game } else { played_out(game) })
+  tab.resize(width, height)
+  wait(1s)
+  scroll_to_scorecard(tab)
+  if start == "new calf" {
+    tab.click("Teach a new calf")
+    choose(tab, :reef)
+    wait(450ms)
+  } else {
+    teach_again_from(tab, 2)
+    if start == "try after a yes" { push(tab, "Teach again") }
+  }
+
+  expect_hunt_in_view(tab, F64(height))
 }
 
 test "closing the look back or backing out doesn't scroll" {
