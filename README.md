@@ -31,7 +31,7 @@ New game and Teach a new calf offer the four, and choosing one starts a random s
 
 ## Teaching again
 
-The look back at each of your hunts has a button, "Teach again from here". It starts a new try in the same sea and water, at that hunt's first roll, with nothing picked. Your earlier hunts keep their catches and lessons. That hunt and all the later ones, the calf's too, are cleared, and the tree is the one that the remaining lessons give.
+The look back at each of your hunts has a button, "Teach again from here". It starts a new try in the same sea and water, at that hunt's first roll, with nothing picked. Your earlier hunts keep their catches and lessons. That hunt and all the later ones, the calf's too, are cleared, and the tree is the one that the remaining lessons give. The page scrolls to the floe, the dice and their buttons, as it does whenever a button opens another game.
 
 The new try is a game like any other. It's saved in place of the old one, and its score can become your best in that water. A best that you've already earned stays.
 

@@ -177,7 +177,13 @@ fn open(take game: Game) {
 }
 
 // Every button that puts another game on the table does it here.
-fn leave_for(take game: Game) { open(game) }
+fn leave_for(take game: Game) {
+  open(game)
+
+  // Show the top of the page, or as near to it as leaves the dice and their buttons in view.
+  Window.scroll("html", 0, 0)
+  Window.scroll_into_view("tray")
+}
 
 // Otherwise a reload would go back to the sea that the address names.
 fn forget_link() { router.replace("/") }

@@ -11,7 +11,7 @@ import ./words
 pub view Tray() {
   live hunt = session.game.hunt
 
-  <div class="tray" tabindex="-1">
+  <div id="tray" class="tray" tabindex="-1">
     <div class="top">
       <DiceRow hunt={@hunt}/>
       <Rolls hunt={@hunt}/>
