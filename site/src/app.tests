@@ -1,6 +1,8 @@
 import test_tabs { BrowserTab, css, open_tab, wait }
-import ./driving { dice, keep, open_game, open_sea, open_water, paint_at, push, send, text_of }
-import ./rules/samples { played_out, taught_at_random, taught_carefully }
+import ./driving {
+  bottom_of, dice, keep, open_game, open_sea, open_water, paint_at, push, send, text_of,
+}
+import ./rules/samples { misled_in_hunt_7, played_out, taught_at_random, taught_carefully }
 
 with test_tabs
 
@@ -142,4 +144,39 @@ test "the water's name shows on a phone, in both halves and at the end" {
   tab.resize(360, 740)
   expect tab.is_visible("The Crossing") and not tab.overflows_horizontally(css("html"))
   expect tab.bounding_box(css("header")).height < 60.0
+}
+
+// The lowest words in the picture are the ice's label, whose letters end this far down its 420.
+const foot_of_label = 303.0
+
+fn expect_whole(tab: BrowserTab) {
+  picture = tab.bounding_box(css("canvas"))
+  expect 800.0 * picture.height / picture.width >= foot_of_label
+  panel = tab.bounding_box(css(".panel:has(canvas)"))
+  for box in tab.bounding_boxes(css("canvas, .dice button, .buttons button")) {
+    expect panel.x <= box.x and box.x + box.width <= panel.x + panel.width
+    expect panel.y <= box.y and box.y + box.height <= panel.y + panel.height
+  }
+
+  expect not panel.overlaps(tab.bounding_box(css(".scorecard")))
+  expect not tab.overflows_horizontally(css("html, .panel, button"))
+}
+
+test "at 961 by 700, the notice leaves the ledges' heights and the ice's label whole" {
+  tab = open_sea(3)
+  send(tab)
+  tab.visit("/?sea=9&water=reef")
+  tab.resize(961, 700)
+  expect tab.is_visible("Go back to it")
+  expect_whole(tab)
+  expect bottom_of(tab, ".buttons") <= 700.0
+}
+
+test "at 305 wide, the calf's dice and buttons are whole" {
+  tab = open_game(misled_in_hunt_7())
+  tab.resize(305, 640)
+  wait(1s)
+  expect tab.count(css(".dice button")) == 6
+  expect text_of(tab, ".buttons button") == "Let the calf hunt | Step | Fast | Skip to end"
+  expect_whole(tab)
 }
