@@ -1,7 +1,9 @@
+import json
 import test_tabs { BrowserTab, css, open_tab, wait }
 import ./driving {
-  bottom_of, dice, keep, open_game, open_sea, open_water, paint_at, push, send, text_of,
+  bottom_of, dice, keep, new_game, open_game, open_sea, open_water, paint_at, push, send, text_of,
 }
+import ./rules/game { replay }
 import ./rules/samples { misled_in_hunt_7, played_out, taught_at_random, taught_carefully }
 
 with test_tabs
@@ -179,4 +181,43 @@ test "at 305 wide, the calf's dice and buttons are whole" {
   expect tab.count(css(".dice button")) == 6
   expect text_of(tab, ".buttons button") == "Let the calf hunt | Step | Fast | Skip to end"
   expect_whole(tab)
+}
+
+// These are on either side of where the styles change. 285 is what a scroll bar leaves of 300.
+const windows = [285, 300, 320, 340, 341, 360, 600, 601, 960].map(width => (width, 640))
+  + [961, 1000, 1024, 1100, 1366, 1920].flat_map(
+    width => [699, 700, 768, 860].map(height => (width, height))
+  )
+
+test "the picture's words, the dice and the buttons are whole in every window and on every screen" {
+  set_time_limit(480s)
+  taught = taught_at_random(3)
+  tab = open_game(
+    each(replay(33, :reef, [:choose(:keep(6))]), misled_in_hunt_7(), taught, played_out(taught))
+  )
+  tab.set_reduced_motion(true)
+  for has_notice in [false, true] {
+    if has_notice {
+      tab.store(:local, "game", json.encode(Saved { sea: 1, steps: [:choose(:send)] }))
+    }
+
+    expect tab.is_visible("Go back to it") == has_notice
+    for (width, height) in windows {
+      tab.resize(width, height)
+      expect_whole(tab)
+    }
+  }
+}
+
+test "no dialog scrolls sideways in the narrowest window" {
+  tab = open_game(misled_in_hunt_7())
+  tab.resize(285, 640)
+  for opener in ["How to play", "Your hunt 7: 1 of 14 fish", css(".lit .rule"), "New game"] {
+    tab.click(opener)
+    expect tab.count(css("dialog")) == 1 and not tab.overflows_horizontally(css("dialog, button"))
+    tab.press("escape")
+  }
+
+  new_game(tab, :reef)
+  expect tab.is_visible("Start over") and not tab.overflows_horizontally(css("dialog, button"))
 }
