@@ -110,6 +110,7 @@ These are only tested:
 - That every sea gives the calf at least one lesson, that first rolls and rerolls are fair, and the odds and the final report.
 - That a branch is shown in full. Each branch of a tree with four questions is read back from the speech, the diagram's boxes and limbs, and the look back, along with the choices that taught its rule.
 - The rest of the page: its controls and keys, its text and figures, saving, choosing a water, and two tabs in one game or in two waters. In a window of 1366 by 768, that the buttons stay put, the scorecard shows whole, and no orca crosses the picture's bottom edge as a wave goes or on the final screen. On the canvas, the wave's height, the words on the ledges, the ice and the reef, the reef's line, the glacier's wall, the coral, a wave that's too tall and its foam, and which fish are gold or gone.
+- That from 300 wide upwards, at the usual font size, the ledges' heights, the ice's label, the dice and the buttons are whole, and nothing scrolls sideways. Where they can't all fit, the page scrolls down. Both halves and the end are tried in 33 windows. Also that a new try starts in view, in four windows, and that backing out doesn't scroll.
 - That the lit branch's boxes and limbs are brighter than the rest. A page test can't see a style, so test/lit-branch.py reads a screenshot, and runs only with `--scripts`.
 - That the page keeps its own colors in high contrast, on white and on black. test/high-contrast.py has Chromium force its colors, and compares every element's, and pictures of the tree and the ranks, with the usual ones. That the usual dots and the marked rank are plain to see was checked only by eye.
 

@@ -69,12 +69,15 @@ dialog h2 { font-size: 1.5rem; letter-spacing: 0 }
 .dot.odd { border: 2px solid var(--odd-dot, var(--risk)); background: none }
 
 /* The game fits a laptop's window. The picture gives up some of its deep water, the tree is
-   packed closer, and if that isn't enough, the tree's panel scrolls and the scorecard stays put. */
+   packed closer, and if that isn't enough, the tree's panel scrolls and the scorecard stays put.
+   The picture always keeps its top 310, down to just under the ice's label. If there's no room for
+   that, the page scrolls. */
 @media (min-width: 961px) and (700px <= height <= 860px) {
-  .game { --limb-height: 30px; --mind-gap: 8px; grid-template-rows: auto minmax(0, 1fr) auto; row-gap: 10px; max-height: 100dvh; padding-bottom: 10px }
-  .panel:has(canvas) { display: flex; flex-direction: column }
-  .panel canvas { min-height: 0; object-fit: cover; object-position: top }
-  .game .mind { overflow-y: auto }
+  .game { --limb-height: 30px; --mind-gap: 8px; grid-template-rows: auto auto 1fr max-content; row-gap: 10px; max-height: 100dvh; padding-bottom: 10px }
+  .panel:has(canvas) { grid-row: span 2; display: grid; grid-template: subgrid / minmax(0, 1fr); row-gap: 0; align-items: start }
+  .panel:has(canvas)::before { content: ""; grid-area: 1 / 1; width: 100%; aspect-ratio: 800 / 310 }
+  .panel canvas { grid-area: 1 / 1; align-self: stretch; min-height: 0; object-fit: cover; object-position: top }
+  .game .mind { grid-row: span 2; overflow-y: auto }
 }
 
 @media (max-width: 960px) {

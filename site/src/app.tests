@@ -161,6 +161,7 @@ fn expect_whole(tab: BrowserTab) {
   }
 
   expect not panel.overlaps(tab.bounding_box(css(".scorecard")))
+  expect bottom_of(tab, "#score") <= bottom_of(tab, ".scorecard")
   expect not tab.overflows_horizontally(css("html, .panel, button"))
 }
 

@@ -48,3 +48,9 @@
   .rule { font-size: 0.78rem }
   .question { padding-inline: 8px; font-size: 1rem }
 }
+
+/* Five rules have to fit side by side. */
+@media (max-width: 340px) {
+  .node { padding: 0 1px }
+  .rule { padding-inline: 0; font-size: 0.7rem }
+}

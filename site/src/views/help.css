@@ -9,3 +9,8 @@ ul { margin: 0; padding-left: 20px }
 
 .questions { display: flex; flex-wrap: wrap; gap: 5px; margin-top: 10px; padding: 0; list-style: none }
 .questions li { margin: 0; padding: 3px 10px; border-radius: 14px; background: var(--raised); font: italic 1rem var(--font-heading) }
+
+@media (max-width: 360px) {
+  .example { grid-template-columns: repeat(6, minmax(0, 28px)) }
+  .example span { grid-column: 1 / -1; padding-left: 0 }
+}

@@ -27,3 +27,9 @@ button.lost { color: var(--risk) }
   #score { grid-area: auto / 1; padding: 0; border: none }
   #score b { display: inline; font-size: 1.8rem }
 }
+
+/* A catch of two digits needs the whole width. */
+@media (max-width: 340px) {
+  .half { grid-template-columns: minmax(0, 1fr) auto }
+  ol { grid-area: 2 / 1 / auto / -1 }
+}

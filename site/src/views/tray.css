@@ -37,14 +37,14 @@
 #roll.risky { background: var(--risk); color: var(--night) }
 #send.catches { background: var(--gold); border-color: var(--gold); color: var(--night) }
 #play { background: var(--peach) }
-.pace { display: flex; gap: 6px }
+.pace { display: flex; flex-wrap: wrap; gap: 6px; justify-content: center }
 .pace button { min-height: 44px }
 .pace [aria-pressed="true"] { border-color: var(--peach); background: var(--line); color: var(--peach) }
 
 @media (max-width: 600px) {
   .tray { padding: 18px 12px 12px }
   .dice { gap: 7px }
-  .rolls { display: flex; gap: 8px; align-items: center }
+  .rolls { display: flex; flex-wrap: wrap; gap: 2px 8px; align-items: center; justify-content: center }
   .rolls li { display: flex; gap: 3px; align-items: center; width: auto; padding: 2px 7px }
   #news { min-height: 4lh }
 }
