@@ -179,8 +179,12 @@ test "no yes is undone by the steps that another tab's calf takes, heard or not"
   tab = open_game(taught)
   yes = ask(tab, question)
   steps = played_out(taught).steps
-  (taken, is_heard) =
-    each((taught.steps.size + 1, false), (steps.size - 1, true), (steps.size, false))
+  (taken, is_heard) = each(
+    (taught.steps.size + 1, false),
+    (steps.size - 1, true),
+    (steps.size, true),
+    (steps.size, false),
+  )
   tab.store(
     :local,
     "game",
