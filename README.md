@@ -16,7 +16,9 @@ It's written in Stet, whose web pages are experimental. It has been tried only i
 - **The first roll or two are safe.** The rest are risky: if one adds no match, you lose the floe.
 - **Watch the tree.** Before each choice, the calf shows what it would do. Open a rule to see the choices that taught it, or a hunt on the scorecard to look back at its decisions. From one of your own, you can teach again.
 
-The keys are 1 to 6 to pick, R to roll, S to send, N for next and P to start or pause the calf.
+The keys are 1 to 6 to pick, R to roll, S to send, N for next and P to start or pause the calf. The letter keys need a Latin layout.
+
+For about 0.4 seconds after a move, a press of Roll, Send or Next floe is ignored, by key or by pointer. That's so a double click can't take a risky roll.
 
 ## The four waters
 
@@ -47,7 +49,7 @@ The same sea in another water is another game. If your saved game has a lesson i
 
 Two tabs in the same sea and water play one game, though a try that has never been saved stays in its own tab, if following the other would lose any of it. A yes is about the game with the choices that it had when you were asked, however far a calf in another tab gets meanwhile. If another tab makes or clears a choice in the game on your table, the yes lapses, and the page says why nothing happened. If it does that to the saved game that you agreed to replace, that game stays saved, and yours doesn't replace it.
 
-A calf's steps save only the game that's already saved. So if you give up a game while its calf is hunting in another tab, that calf can go on, but its tab says that the game isn't saved. The new game stays saved, even before its first lesson or once it's over. The browser has no lock on its storage, so if two tabs save within a few milliseconds of each other, one of the saves can still be lost.
+A calf's steps save only the game that's already saved. So if you give up a game while its calf is hunting in another tab, that calf can go on, but its tab says that the game isn't saved. That calf never saves over the new game, even before its first lesson or once it's over. The browser has no lock on its storage, so if two tabs save within a few milliseconds of each other, one of the saves can still be lost.
 
 A saved game's tree is learned again when it opens, so one from an earlier version may get another tree and score. It keeps your own hunts and lessons, and opens in the same hunt, with the calf's earlier hunts as today's tree plays them. A finished game stays finished, and opening it doesn't raise your best score, even if the game now scores more. It counts only if its water has no best score at all.
 
@@ -95,8 +97,8 @@ These are proved:
 - **A new try keeps your earlier hunts exactly as you played them.** It's in the same sea and water, at the chosen hunt's first roll, with none of the later hunts or the calf's.
 - **The calf remembers nothing from a hunt that was cleared.** A new try's lessons are just the choices in the hunts that were kept, and its tree is the one that they give.
 - **Saving never loses a choice of yours from a game that's under way,** or takes it back to an earlier hunt or an earlier step of an unfinished one, unless you give that game up. A game is under way from its first lesson until it's over, and the same sea in another water is another game. Giving up a game doesn't give up one with a choice more or less, such as a new try of it. Any other save goes ahead if the browser has room, apart from a calf's in the next rule. That every save goes through these rules is only tested.
-- **A calf's steps never bring back a game, or stop you from saving over the one that you gave up.** After a step of any tab's calf, the saved game has the same sea, water and choices, and one that's still being taught isn't touched. That the page then carries out your yes is only tested.
-- **A game under way is given up only after a yes in a dialog.** That goes for the game that the browser has saved, and for the one on the table, saved or not, whichever button swaps it for another. That the dialog is about that game is only tested.
+- **A calf's steps never bring back a game, or stop you from saving over the one that you gave up.** If a game is saved, then after a step of any tab's calf it has the same sea, water and choices, and one that's still being taught isn't touched. That the page then carries out your yes, or says why it lapsed, is only tested.
+- **A game under way is given up only after a yes in a dialog.** That goes for the game that the browser has saved, and for the one on the table, saved or not, whichever button swaps it for another. Nor does following another tab lose any of a try that's marked as never saved. Marking it is only tested, and so is that the dialog is about the game that's given up, and that only session's `open` swaps games.
 
 These are only tested:
 
