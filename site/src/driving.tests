@@ -1,7 +1,8 @@
 // Steps that the page tests share.
 import json
 import test_tabs { BrowserTab, css, open_blank_tab, open_tab, wait }
-import ./rules/game { Game }
+import ./rules/game { Game, Step }
+import ./rules/samples { steps_in }
 import ./rules/water { Water }
 import ./saving { Saved }
 
@@ -45,6 +46,20 @@ pub fn keep(tab: BrowserTab, face: Int) {
 }
 
 pub fn send(tab: BrowserTab) { push(tab, css("#send")) }
+
+// Takes the player's steps, by the page's buttons.
+pub fn play_steps(tab: BrowserTab, steps: [Step]) {
+  for step in steps {
+    match step {
+      :choose(:keep(face)) => keep(tab, face)
+      :choose(:send) => send(tab)
+      :swim_on => push(tab, css("#swim-on"))
+      :let_calf_choose => panic("that step is the calf's")
+    }
+  }
+}
+
+pub fn play(tab: BrowserTab, script: Str) { play_steps(tab, steps_in(script)) }
 
 // Picks a water from the ones that are on offer.
 pub fn choose(tab: BrowserTab, water: Water) { tab.click(css(".waters .{water.name}")) }

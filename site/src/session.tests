@@ -5,7 +5,7 @@ import ./driving {
   crossing_best, dice, expect_hunt_7_again, keep, look_back, new_game, open_game, open_sea,
   open_water, push, send, teach_again_from, text_of,
 }
-import ./rules/samples { misled_in_hunt_7, played_out, taught_by_script }
+import ./rules/samples { misled_in_hunt_7, played_out }
 
 with test_tabs
 
@@ -108,7 +108,7 @@ const lapse = "Nothing happened, because the game changed in another tab."
 
 test "a yes lapses if another tab made a choice meanwhile, and the page says why" {
   set_time_limit(120s)
-  first = open_game(taught_by_script(9, :crossing, "6S 33 6S 33S S 44S 122 333"))
+  first = open_game(misled_in_hunt_7(hunts: 8))
   second = open_water(9, :crossing)
   teach_again_from(second, 7)
   keep(first, 6)
@@ -208,7 +208,7 @@ test "no yes is undone by the steps that another tab's calf takes, heard or not"
 test "a yes never gives up a new try or a choice that another tab made meanwhile" {
   set_time_limit(480s)
   question = each(Question.teach_again, Question.start_over, Question.replace_it)
-  taught = taught_by_script(9, :crossing, "6S 33 6S 33S S 44S 122 333")
+  taught = misled_in_hunt_7(hunts: 8)
   tab = open_game(taught)
   yes = ask(tab, question)
   steps = each(taught.taught_again_from(3).steps, taught.steps + [Step.choose(:keep(6))])

@@ -1,6 +1,6 @@
 import ./dice { Wave }
 import ./samples {
-  played_out, taught_by_script, taught_by_whim, taught_carefully, taught_in_the_crossing,
+  misled_in_hunt_7, played_out, taught_by_whim, taught_carefully, taught_in_the_crossing,
 }
 import ./sea { sea_count }
 
@@ -99,7 +99,7 @@ test "a new try is the very game that the player had at that hunt's first roll" 
 }
 
 test "a new try ends as a fresh game with the same choices does" {
-  misled = played_out(taught_by_script(9, :crossing, "6S 33 6S 33S S 44S 122 333 6S 333"))
+  misled = played_out(misled_in_hunt_7())
   fresh = taught_in_the_crossing()
   var again = misled.taught_again_from(6)
   for step in fresh.steps[again.steps.size..] { expect again.apply(step) }

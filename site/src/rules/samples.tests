@@ -3,7 +3,7 @@ import random
 import ../calf/habit { Habit }
 import ./dice { Dice }
 import ./floe { Floe, Ledge }
-import ./game { Game }
+import ./game { Game, Step }
 import ./hunt { Choice, Move, Rerolls, Situation }
 import ./sea { Sea, hunt_in }
 import ./water { Water }
@@ -98,18 +98,24 @@ pub fn taught_one_keep() -> Game {
   game
 }
 
-// Each word is a hunt, with the numbers that are kept in it, and S for send.
-pub fn taught_by_script(sea: Sea, water: Water, script: Str) -> Game {
-  var game = Game(sea, water)
+// Each word of a script is a hunt, with the numbers that are kept in it, and S for send.
+pub fn steps_in(script: Str) -> List<Step> {
+  var steps = List<Step>()
   for hunt in script.words() {
     for letter in hunt.bytes {
       choice: Choice = if letter.to_digit(10) is some(face) { :keep(Int(face)) } else { :send }
-      expect game.apply(:choose(choice))
+      steps.push(:choose(choice))
     }
 
-    expect game.apply(:swim_on)
+    steps.push(:swim_on)
   }
 
+  steps
+}
+
+pub fn taught_by_script(sea: Sea, water: Water, script: Str) -> Game {
+  var game = Game(sea, water)
+  for step in steps_in(script) { expect game.apply(step) }
   game
 }
 
@@ -117,12 +123,19 @@ pub fn taught_to_send(sea: Sea, water: Water) -> Game {
   taught_by_script(sea, water, "S ".repeat(10))
 }
 
+// Two games in sea 9 in the Crossing, which differ only in hunt 7.
+const first_six_hunts = "6S 33 6S 33S S 44S"
+pub const mended_from_hunt_7 = "666 333 6S 333"
+pub const misleading_script = "{first_six_hunts} 122 333 6S 333"
+
+// Every choice fits its tree, and it ends with 127 fish.
 pub fn taught_in_the_crossing() -> Game {
-  taught_by_script(9, :crossing, "6S 33 6S 33S S 44S 666 333 6S 333")
+  taught_by_script(9, :crossing, "{first_six_hunts} {mended_from_hunt_7}")
 }
 
-pub fn misled_in_hunt_7() -> Game {
-  taught_by_script(9, :crossing, "6S 33 6S 33S S 44S 122 333 6S 333")
+// It ends with 90 fish. With fewer than ten hunts, it's still being taught.
+pub fn misled_in_hunt_7(hunts: Int = 10) -> Game {
+  taught_by_script(9, :crossing, misleading_script.words().list()[..hunts].join(" "))
 }
 
 pub fn played_out(take game: Game) -> Game {

@@ -1,6 +1,6 @@
 import json
 import test_tabs { css, wait }
-import ../driving { bottom_of, catches, choose, keep, open_game, open_sea, push, send, text_of }
+import ../driving { bottom_of, catches, choose, open_game, open_sea, play_steps, text_of }
 import ../rules/samples {
   played_out, taught_at_random, taught_by_whim, taught_carefully, taught_in_the_crossing,
   taught_to_send,
@@ -13,14 +13,7 @@ with test_tabs
 test "a whole game is taught by hand, played out by the calf, and reported" {
   set_time_limit(120s)
   tab = open_sea(3)
-  for step in taught_carefully(3).steps {
-    match step {
-      :choose(:keep(face)) => keep(tab, face)
-      :choose(:send) => send(tab)
-      else => push(tab, css("#swim-on"))
-    }
-  }
-
+  play_steps(tab, taught_carefully(3).steps)
   tab.click("Fast")
   tab.click("Let the calf hunt")
   wait(35s)

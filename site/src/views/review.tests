@@ -2,26 +2,18 @@ import json
 import test_tabs { BrowserTab, css, wait }
 import ../driving {
   catches, choose, crossing_best, dice, expect_hunt_7_again, keep, look_back, open_game, open_sea,
-  open_water, push, send, teach_again_from, text_of,
+  open_water, play, push, send, teach_again_from, text_of,
 }
 import ../rules/game { replay }
-import ../rules/samples { misled_in_hunt_7, played_out, taught_by_script, taught_carefully }
+import ../rules/samples {
+  mended_from_hunt_7, misleading_script, misled_in_hunt_7, played_out, taught_carefully,
+  taught_in_the_crossing,
+}
 import ../saving { Saved }
 
 with test_tabs
 
 const button = "Teach again from here"
-
-// Each word is a hunt, with the numbers that are kept in it, and S for send.
-fn play(tab: BrowserTab, script: Str) {
-  for hunt in script.words() {
-    for letter in hunt.bytes {
-      if letter.to_digit(10) is some(face) { keep(tab, Int(face)) } else { send(tab) }
-    }
-
-    push(tab, css("#swim-on"))
-  }
-}
 
 test "the look back at your own hunt offers to teach again, and those at the calf's or a rule don't" {
   tab = open_game(misled_in_hunt_7())
@@ -44,7 +36,7 @@ test "the look back at your own hunt offers to teach again, and those at the cal
 test "one game is taught again three times, and the best of its scores stays" {
   set_time_limit(480s)
   tab = open_water(9, :crossing)
-  play(tab, "6S 33 6S 33S S 44S 122 333 6S 333")
+  play(tab, misleading_script)
   tab.click("Skip to end")
   teach_again_from(tab, 7)
   expect_hunt_7_again(tab)
@@ -52,10 +44,10 @@ test "one game is taught again three times, and the best of its scores stays" {
   expect_hunt_7_again(tab)
   expect crossing_best(tab) == "Your best: 90"
 
-  play(tab, "666 333 6S 333")
+  play(tab, mended_from_hunt_7)
   wait(5s)
   expect text_of(tab, "#caption, #play") == "The calf's hunt 1 of 10 | Let the calf hunt"
-  expect Saved.of(taught_by_script(9, :crossing, "6S 33 6S 33S S 44S 666 333 6S 333"))
+  expect Saved.of(taught_in_the_crossing())
     == json.decode<Saved>(tab.stored(:local, "game") else "")
   tab.click("Skip to end")
   expect text_of(tab, ".subtotal") == "68 | 59"
@@ -98,7 +90,7 @@ test "a try from a game that was finished earlier can be the best" {
   set_time_limit(120s)
   tab = open_game(played_out(misled_in_hunt_7()))
   teach_again_from(tab, 7)
-  play(tab, "666 333 6S 333")
+  play(tab, mended_from_hunt_7)
   tab.click("Skip to end")
   expect tab.stored(:local, "best-crossing") == "127"
 }

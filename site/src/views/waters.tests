@@ -1,5 +1,7 @@
 import test_tabs { BrowserTab, css, open_blank_tab, wait }
-import ../driving { choose, dice, keep, new_game, open_game, open_sea, open_water, push, text_of }
+import ../driving {
+  choose, dice, keep, new_game, open_game, open_sea, open_water, play, push, text_of,
+}
 import ../rules/samples { played_out, taught_to_send }
 
 with test_tabs
@@ -89,11 +91,7 @@ test "a game in each water leaves four best scores" {
   ] {
     tab.visit("/?sea=1{query}")
     tab.set_frame_rate(2)
-    for _ in 0..10 {
-      push(tab, css("#send"))
-      push(tab, css("#swim-on"))
-    }
-
+    play(tab, "S ".repeat(10))
     tab.click("Skip to end")
     expect text_of(tab, ".results h2") == "Together you caught {score} fish. Your best yet!"
     expect text_of(tab, "#report b") == "{average} fish"
