@@ -4,7 +4,7 @@ import ./driving {
   bottom_of, dice, keep, new_game, open_game, open_sea, open_water, paint_at, push, send, text_of,
 }
 import ./rules/game { replay }
-import ./rules/samples { misled_in_hunt_7, played_out, taught_at_random, taught_carefully }
+import ./rules/samples { misled_in_hunt_7, played_out, taught_never_to_send, taught_carefully }
 
 with test_tabs
 
@@ -123,7 +123,7 @@ test "the Crossing shows a glacier's wall and then a reef's coral, and describes
 }
 
 test "a full tree fits a phone, and owns up to its exceptions" {
-  game = taught_at_random(3)
+  game = taught_never_to_send(3)
   tree = game.tree else panic("there were lessons")
   exceptions = game.lessons.count(lesson => not tree.fits(lesson))
   tab = open_game(game)
@@ -192,7 +192,7 @@ const windows = [285, 300, 320, 340, 341, 360, 600, 601, 960].map(width => (widt
 
 test "the picture's words, the dice and the buttons are whole in every window and on every screen" {
   set_time_limit(480s)
-  taught = taught_at_random(3)
+  taught = taught_never_to_send(3)
   tab = open_game(
     each(replay(33, :reef, [:choose(:keep(6))]), misled_in_hunt_7(), taught, played_out(taught))
   )

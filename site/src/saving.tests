@@ -212,7 +212,7 @@ test "the calf has something to say after a reload between hunts" {
 
 // As the first version saved it. Several trees fit its lessons equally well, and they score
 // differently.
-const old_save = `{"sea":6,"steps":[`
+const first_version_save = `{"sea":6,"steps":[`
   + `{"choose":{"keep":5}},{"choose":{"keep":6}},{"choose":"send"},"swim_on",`
   + `{"choose":"send"},"swim_on",`
   + `{"choose":{"keep":1}},{"choose":{"keep":3}},{"choose":{"keep":4}},"swim_on",`
@@ -226,7 +226,7 @@ const old_save = `{"sea":6,"steps":[`
 
 test "a game that was saved by the first version has the same calf, and the same score" {
   tab = open_blank_tab()
-  tab.store(:local, "game", old_save)
+  tab.store(:local, "game", first_version_save)
   tab.visit("/")
   expect tab.texts(css(".node")) == [
     "Is the next roll safe?",

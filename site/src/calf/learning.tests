@@ -1,9 +1,7 @@
 import random
-import ../rules/samples { lesson, lessons_from, muddled_lessons }
+import ../rules/samples { careful, lesson, lessons_from, muddled_lessons }
 import ../rules/sea { Sea }
 import ../rules/water { Water }
-
-const careful: Tree = :ask(:is_safe, :rule(:biggest_set), :rule(:send))
 
 test "with no lessons there's no tree, and one lesson makes one rule" {
   expect learn([]) is none

@@ -1,7 +1,4 @@
-import ../rules/game { Game }
-import ../rules/samples { played_out, taught_carefully, taught_to_send }
-
-const careful: Tree = :ask(:is_safe, :rule(:biggest_set), :rule(:send))
+import ../rules/samples { careful, played_out, taught_by, taught_carefully, taught_to_send }
 
 const shrewd: Tree =
   :ask(:is_safe, :rule(:biggest_set), :ask(:has_four_fish, :rule(:send), :rule(:tallest_wave)))
@@ -20,12 +17,7 @@ test "better lessons earn a better rank" {
 test "the top rank can be taught in ten hunts" {
   teacher: Tree =
     :ask(:is_safe, :rule(:biggest_set), :ask(:has_four_fish, :rule(:send), :rule(:biggest_set)))
-  var game = Game(3, :open_sea)
-  while game.phase == :teaching {
-    choice = teacher.decide(game.hunt.now).choice
-    expect game.apply(if game.hunt.is_over() { :swim_on } else { :choose(choice) })
-  }
-
+  game = taught_by(3, :open_sea, so_far => teacher.decide(so_far.hunt.now).choice)
   expect game.tree.map(tree => rank_for(skill(tree, :open_sea), :open_sea)) == Rank.pod_leader
 }
 

@@ -1,10 +1,11 @@
 import ../rules/samples { lesson, thick_floe }
 
-const careful: Tree =
+const two_questions: Tree =
   :ask(:is_safe, :rule(:biggest_set), :ask(:has_any_fish, :rule(:send), :rule(:nearest(6))))
 
 test "a decision has the branch that was followed, and the choice at its end" {
-  decision = careful.decide(Situation { floe: thick_floe, dice: [1, 1, 2, 3, 4, 5], rerolls: 1 })
+  decision =
+    two_questions.decide(Situation { floe: thick_floe, dice: [1, 1, 2, 3, 4, 5], rerolls: 1 })
   expect decision == Decision {
     branch: [
       Answer { question: :is_safe, is_yes: false },
@@ -14,7 +15,7 @@ test "a decision has the branch that was followed, and the choice at its end" {
     choice: :keep(5),
   }
 
-  expect careful.question_count() == 2
+  expect two_questions.question_count() == 2
 }
 
 test "a branch has just the lessons that answer its questions the same way" {
@@ -23,6 +24,6 @@ test "a branch has just the lessons that answer its questions the same way" {
     lesson([6, 6, 1, 2, 3, 4], 1, :send),
     lesson([5, 6, 1, 2, 3, 4], 1, :send),
   ]
-  expect lessons_along(careful.decide(lessons[1].situation).branch, lessons) == [lessons[1]]
-  expect lessons.map(it => careful.fits(it)) == [true, true, false]
+  expect lessons_along(two_questions.decide(lessons[1].situation).branch, lessons) == [lessons[1]]
+  expect lessons.map(it => two_questions.fits(it)) == [true, true, false]
 }

@@ -1,6 +1,7 @@
 // Values that several test files share.
 import random
 import ../calf/habit { Habit }
+import ../calf/tree { Tree }
 import ./dice { Dice }
 import ./floe { Floe, Ledge }
 import ./game { Game, Step }
@@ -44,58 +45,48 @@ pub fn lessons_from(
   lessons
 }
 
+// Sends one time in four, and otherwise keeps a die at random.
+fn whim(edit rng: random.Rng, now: Situation) -> Choice {
+  if rng.below(4) == 0 { :send } else { :keep(now.dice[rng.below(6)]) }
+}
+
 pub fn muddled_lessons(sea: Sea, hunts: Int, water: Water = :open_sea) -> List<Move> {
   var rng = random.new(sea)
-  lessons_from(sea, water, hunts, now => if rng.below(4) == 0 {
-    :send
-  } else {
-    :keep(now.dice[rng.below(6)])
-  })
+  lessons_from(sea, water, hunts, now => whim(edit rng, now))
+}
+
+// Teaches ten hunts. `choose` is asked before every step, even once a hunt is over, and the pinned
+// games of `taught_by_whim` depend on the numbers that it draws then.
+pub fn taught_by(sea: Sea, water: Water, choose: fn(Game) -> Choice) -> Game {
+  var game = Game(sea, water)
+  while game.phase == :teaching {
+    choice = choose(game)
+    expect game.apply(if game.hunt.is_over() { :swim_on } else { :choose(choice) })
+  }
+
+  game
 }
 
 // Keeps the biggest set while it's safe to roll, and then sends the wave.
 pub fn taught_carefully(sea: Sea, water: Water = :open_sea) -> Game {
-  var game = Game(sea, water)
-  while game.phase == :teaching {
+  taught_by(sea, water, game => {
     now = game.hunt.now
-    choice = if now.is_safe() { Habit.biggest_set.choose(now.dice) } else { :send }
-    expect game.apply(if game.hunt.is_over() { :swim_on } else { :choose(choice) })
-  }
-
-  game
+    if now.is_safe() { Habit.biggest_set.choose(now.dice) } else { :send }
+  })
 }
 
-// Keeps any old die and never stops, which gives the calf as much to puzzle over as it can get.
-pub fn taught_at_random(sea: Sea) -> Game {
-  var game = Game(sea, :open_sea)
-  while game.phase == :teaching {
-    face = game.hunt.now.dice[game.steps.size % 6]
-    expect game.apply(if game.hunt.is_over() { :swim_on } else { :choose(:keep(face)) })
-  }
+// The same way of choosing, as a tree.
+pub const careful: Tree = :ask(:is_safe, :rule(:biggest_set), :rule(:send))
 
-  game
+// Keeps the die in each place in turn, which gives the calf as much to puzzle over as it can get.
+pub fn taught_never_to_send(sea: Sea) -> Game {
+  taught_by(sea, :open_sea, game => :keep(game.hunt.now.dice[game.steps.size % 6]))
 }
 
-// Sends now and then, and otherwise keeps any die. That leaves many trees tied for the best.
+// Chooses at random, which leaves many trees tied for the best.
 pub fn taught_by_whim(sea: Sea, water: Water = :open_sea) -> Game {
-  var game = Game(sea, water), rng = random.new(sea)
-  while game.phase == :teaching {
-    choice: Choice = if rng.below(4) == 0 { :send } else { :keep(game.hunt.now.dice[rng.below(6)]) }
-    expect game.apply(if game.hunt.is_over() { :swim_on } else { :choose(choice) })
-  }
-
-  game
-}
-
-// Keeps the 2s in sea 200's first roll, and otherwise always sends.
-pub fn taught_one_keep() -> Game {
-  var game = Game(200, :open_sea)
-  expect game.apply(:choose(:keep(2)))
-  while game.phase == :teaching {
-    expect game.apply(if game.hunt.is_over() { :swim_on } else { :choose(:send) })
-  }
-
-  game
+  var rng = random.new(sea)
+  taught_by(sea, water, game => whim(edit rng, game.hunt.now))
 }
 
 // Each word of a script is a hunt, with the numbers that are kept in it, and S for send.
@@ -122,6 +113,9 @@ pub fn taught_by_script(sea: Sea, water: Water, script: Str) -> Game {
 pub fn taught_to_send(sea: Sea, water: Water) -> Game {
   taught_by_script(sea, water, "S ".repeat(10))
 }
+
+// Keeps the 2s in sea 200's first roll, and otherwise always sends.
+pub fn taught_one_keep() -> Game { taught_by_script(200, :open_sea, "2S" + " S".repeat(9)) }
 
 // Two games in sea 9 in the Crossing, which differ only in hunt 7.
 const first_six_hunts = "6S 33 6S 33S S 44S"

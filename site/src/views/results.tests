@@ -2,7 +2,7 @@ import json
 import test_tabs { css, wait }
 import ../driving { bottom_of, catches, choose, open_game, open_sea, play_steps, text_of }
 import ../rules/samples {
-  played_out, taught_at_random, taught_by_whim, taught_carefully, taught_in_the_crossing,
+  played_out, taught_never_to_send, taught_by_whim, taught_carefully, taught_in_the_crossing,
   taught_to_send,
 }
 import ../rules/water { Water }
@@ -30,7 +30,7 @@ test "a whole game is taught by hand, played out by the calf, and reported" {
 }
 
 test "a muddled calf's catch on the player's floes isn't the player's own" {
-  game = played_out(taught_at_random(3))
+  game = played_out(taught_never_to_send(3))
   alone = catch_alone(game.tree else panic("there were lessons"), 3, :open_sea, 10)
   expect alone != game.caught_by(:player)
   expect open_game(game)
@@ -95,7 +95,9 @@ test "a finished game is compared with its own water's best, and opening it does
 // Seas 71 and 47 give two of the tallest trees that were found in 5,000 games.
 test "the whole final screen shows in a window of 1366 by 768, even with a tall tree" {
   set_time_limit(120s)
-  tab = open_game(played_out(each(taught_carefully(3), taught_at_random(71), taught_by_whim(47))))
+  tab = open_game(
+    played_out(each(taught_carefully(3), taught_never_to_send(71), taught_by_whim(47)))
+  )
   tab.resize(1366, 768)
   wait(1s)
   expect tab.bounding_box(css("h1")).y >= 0.0 and bottom_of(tab, ".scorecard") <= 768.0

@@ -3,7 +3,7 @@ import test_tabs { BrowserTab, css, wait }
 import ../driving { bottom_of, dice, keep, open_game, open_sea, open_water, push, send, text_of }
 import ../rules/game { replay }
 import ../rules/hunt { Choice }
-import ../rules/samples { taught_at_random, taught_by_whim, taught_carefully }
+import ../rules/samples { taught_never_to_send, taught_by_whim, taught_carefully }
 import ../rules/water { Water }
 import ../saving { Saved }
 
@@ -66,7 +66,7 @@ test "that's said just when the picked set isn't the one that Send names" {
 }
 
 test "it isn't said of the calf's pick, since there's no Send to press" {
-  game = taught_at_random(3)
+  game = taught_never_to_send(3)
   expect game.tree.map(tree => tree.decide(game.hunt.now).choice)
     != Choice.keep(game.hunt.now.best_wave().face)
   tab = open_game(game)
@@ -144,7 +144,11 @@ test "nor does a tall tree move them, or the notice that the game isn't saved" {
   tab = open_sea(3)
   tab.resize(1366, 768)
   place = bottom_of(tab, ".buttons")
-  tab.store(:local, "game", json.encode(Saved.of(each(taught_at_random(71), taught_by_whim(47)))))
+  tab.store(
+    :local,
+    "game",
+    json.encode(Saved.of(each(taught_never_to_send(71), taught_by_whim(47)))),
+  )
   expect tab.is_visible("Go back to it")
   expect bottom_of(tab, ".buttons") == place and bottom_of(tab, ".scorecard") <= 768.0
   tab.click("Go back to it")

@@ -48,9 +48,9 @@ test "Teach a new calf offers the waters too, and backing out leaves the report"
 }
 
 test "an old best belongs to the Open Sea, and backing out changes nothing" {
-  old_save = `{"sea":3,"steps":[{"choose":{"keep":6}}]}`
+  save_without_a_water = `{"sea":3,"steps":[{"choose":{"keep":6}}]}`
   tab = open_blank_tab()
-  tab.store(:local, "game", old_save)
+  tab.store(:local, "game", save_without_a_water)
   tab.store(:local, "best", "90")
   tab.visit("/?water=reef")
   tab.set_frame_rate(2)
@@ -71,7 +71,7 @@ test "an old best belongs to the Open Sea, and backing out changes nothing" {
   }
 
   expect text_of(tab, "#water") == "The Open Sea" and dice(tab) == "6 1 6 1 6 5"
-  expect tab.screen() == before and tab.stored(:local, "game") == old_save
+  expect tab.screen() == before and tab.stored(:local, "game") == save_without_a_water
 }
 
 test "a game that's under way gives way to the chosen water after a yes" {
