@@ -1,10 +1,10 @@
-import json
 import test_tabs { BrowserTab, css, open_tab, wait }
 import ./driving {
-  bottom_of, dice, keep, new_game, open_game, open_sea, open_water, paint_at, push, send, text_of,
+  bottom_of, dice, keep, new_game, one_wave_sent, open_game, open_sea, open_water, paint_at, push,
+  save_elsewhere, send, text_of,
 }
 import ./rules/game { replay }
-import ./rules/samples { misled_in_hunt_7, played_out, taught_never_to_send, taught_carefully }
+import ./rules/samples { misled_in_hunt_7, played_out, taught_carefully, taught_never_to_send }
 
 with test_tabs
 
@@ -198,10 +198,7 @@ test "the picture's words, the dice and the buttons are whole in every window an
   )
   tab.set_reduced_motion(true)
   for has_notice in [false, true] {
-    if has_notice {
-      tab.store(:local, "game", json.encode(Saved { sea: 1, steps: [:choose(:send)] }))
-    }
-
+    if has_notice { save_elsewhere(tab, one_wave_sent(1)) }
     expect tab.is_visible("Go back to it") == has_notice
     for (width, height) in windows {
       tab.resize(width, height)

@@ -3,6 +3,7 @@ import json
 import test_tabs { BrowserTab, css, open_blank_tab, open_tab, wait }
 import ./rules/game { Game, Step }
 import ./rules/samples { steps_in }
+import ./rules/sea { Sea }
 import ./rules/water { Water }
 import ./saving { Saved }
 
@@ -20,13 +21,29 @@ fn open_link(address: Str) -> BrowserTab {
   tab
 }
 
-pub fn open_game(game: Game) -> BrowserTab {
+pub fn open_game(game: Game) -> BrowserTab { open_save(json.encode(Saved.of(game))) }
+
+// Opens the page in a browser that has this very text as its saved game.
+pub fn open_save(text: Str, address: Str = "/") -> BrowserTab {
   tab = open_blank_tab()
-  tab.store(:local, "game", json.encode(Saved.of(game)))
-  tab.visit("/")
+  tab.store(:local, "game", text)
+  tab.visit(address)
   tab.set_frame_rate(2)
   tab
 }
+
+// Saves a game as another tab would. A tab that's frozen doesn't hear of that.
+pub fn save_elsewhere(tab: BrowserTab, saved: Saved, is_heard: Bool = true) {
+  tab.store(:local, "game", json.encode(saved), is_heard: is_heard)
+}
+
+pub fn saved_text(tab: BrowserTab) -> Text? { tab.stored(:local, "game") }
+
+pub fn expect_saved(tab: BrowserTab, saved: Saved) { expect saved_text(tab) == json.encode(saved) }
+
+// Two saves of games that are under way, each with one lesson.
+pub fn one_wave_sent(sea: Sea) -> Saved { Saved { sea, steps: [:choose(:send)] } }
+pub const sixes_kept_in_sea_3 = Saved { sea: 3, steps: [:choose(:keep(6))] }
 
 // Clicks, and waits until the page will take another step.
 pub fn push(tab: BrowserTab, target: Str) {

@@ -1,6 +1,5 @@
-import json
 import test_tabs { css, wait }
-import ./driving { dice, open_game, push, text_of }
+import ./driving { dice, open_game, push, save_elsewhere, text_of }
 import ./rules/game { replay }
 import ./rules/samples { taught_carefully }
 import ./saving { Saved }
@@ -56,8 +55,8 @@ test "a calf waits for its cue, even if the one before it was left playing" {
   tab.click("Let the calf hunt")
 
   // Another tab starts this sea again, and teaches a new calf.
-  tab.store(:local, "game", json.encode(Saved { sea: 3 }))
-  tab.store(:local, "game", json.encode(Saved { sea: 3, steps: game.steps }))
+  save_elsewhere(tab, Saved { sea: 3 })
+  save_elsewhere(tab, Saved { sea: 3, steps: game.steps })
   wait(5s)
   expect dice(tab) == "2 6 2 2 1 4" and tab.is_visible("Let the calf hunt")
 }

@@ -1,6 +1,9 @@
 import test_tabs { BrowserTab, css, open_blank_tab, wait }
 import ./calf/tree { Tree }
-import ./driving { dice, keep, new_game, open_game, open_sea, open_water, push, send, text_of }
+import ./driving {
+  dice, expect_saved, keep, new_game, one_wave_sent, open_game, open_save, open_sea, open_water,
+  push, save_elsewhere, saved_text, send, sixes_kept_in_sea_3, text_of,
+}
 import ./rules/samples { played_out, taught_carefully }
 import ./rules/sea { hunt_in }
 
@@ -45,7 +48,7 @@ test "a move in a linked sea doesn't lose the saved game without asking" {
 test "a calf that's left playing doesn't save over another tab's game" {
   tab = open_game(taught_carefully(1))
   tab.click("Let the calf hunt")
-  tab.store(:local, "game", json.encode(Saved { sea: 3, steps: [:choose(:keep(6))] }))
+  save_elsewhere(tab, sixes_kept_in_sea_3)
   wait(3s)
   tab.reload()
   expect dice(tab) == "6 1 6 1 6 5"
@@ -55,8 +58,8 @@ test "no control saves over a game from another tab unasked, whether or not this
   set_time_limit(240s)
   taught = taught_carefully(1)
   tab = open_game(each(Game(1, :open_sea), taught, played_out(taught)))
-  other = json.encode(Saved { sea: 3, steps: [:choose(:keep(6))] })
-  tab.store(:local, "game", other, is_heard: each(true, false))
+  other = sixes_kept_in_sea_3
+  save_elsewhere(tab, other, is_heard: each(true, false))
   for control in ["6", "r", "s", "n", "p", "Skip to end", "New game", "s"] {
     if control.size == 1 {
       tab.press(control)
@@ -68,7 +71,7 @@ test "no control saves over a game from another tab unasked, whether or not this
 
     wait(450ms)
     tab.press("escape")
-    expect tab.stored(:local, "game") == other
+    expect_saved(tab, other)
   }
 }
 
@@ -107,26 +110,26 @@ test "a player who replaces the saved game makes that move, and is asked only on
 test "a move isn't made on dice that changed while the player was being asked" {
   tab = open_link_over_saved_game()
   send(tab)
-  tab.store(:local, "game", json.encode(Saved { sea: 1, steps: [:choose(:send), :swim_on] }))
+  save_elsewhere(tab, Saved { sea: 1, steps: [:choose(:send), :swim_on] })
   push(tab, "Replace it")
   expect text_of(tab, "#caption") == "Your hunt 2 of 10" and tab.count(css(".tree .dot")) == 1
 }
 
 test "a yes gives up only the game that was asked about" {
   tab = open_link_over_saved_game()
-  third = json.encode(Saved { sea: 6, steps: [:choose(:send)] })
+  third = one_wave_sent(6)
   send(tab)
-  tab.store(:local, "game", third)
+  save_elsewhere(tab, third)
   push(tab, "Replace it")
-  expect tab.stored(:local, "game") == third
+  expect_saved(tab, third)
   new_game(tab, :open_sea)
   push(tab, "Start over")
-  expect tab.stored(:local, "game") == third
+  expect_saved(tab, third)
 }
 
 test "the saved game's calf waits for its cue, even if the one that's left was playing" {
   tab = open_game(taught_carefully(1))
-  tab.store(:local, "game", json.encode(Saved.of(taught_carefully(3))))
+  save_elsewhere(tab, Saved.of(taught_carefully(3)))
   tab.click("Let the calf hunt")
   tab.click("Go back to it")
   tab.click("Leave it")
@@ -136,10 +139,11 @@ test "the saved game's calf waits for its cue, even if the one that's left was p
 
 test "a tab that missed some moves in its own sea catches up, and doesn't undo them" {
   tab = open_sea(3)
-  ahead = json.encode(Saved { sea: 3, steps: [:choose(:keep(6)), :choose(:send), :swim_on] })
-  tab.store(:local, "game", ahead, is_heard: false)
+  ahead = Saved { sea: 3, steps: [:choose(:keep(6)), :choose(:send), :swim_on] }
+  save_elsewhere(tab, ahead, is_heard: false)
   send(tab)
-  expect tab.stored(:local, "game") == ahead and text_of(tab, "#caption") == "Your hunt 2 of 10"
+  expect_saved(tab, ahead)
+  expect text_of(tab, "#caption") == "Your hunt 2 of 10"
   expect text_of(tab, "#speech") == "Here I'd keep two 6s."
 }
 
@@ -147,13 +151,12 @@ test "a finished game makes room without a question" {
   tab = open_game(played_out(taught_carefully(3)))
   tab.visit("/?sea=1")
   send(tab)
-  expect tab.stored(:local, "game") == `{"sea":1,"water":"open_sea","steps":[{"choose":"send"}]}`
+  expect saved_text(tab) == `{"sea":1,"water":"open_sea","steps":[{"choose":"send"}]}`
 }
 
 test "a saved choice that couldn't have been made is no lesson" {
-  tab = open_blank_tab()
-  tab.store(:local, "game", each(`{"sea":3,"steps":[{"choose":{"keep":1}},"swim_on"]}`, "krill"))
-  tab.visit("/?sea=3")
+  text = each(`{"sea":3,"steps":[{"choose":{"keep":1}},"swim_on"]}`, "krill")
+  tab = open_save(text, address: "/?sea=3")
   expect dice(tab) == "6 2 6 5 4 5" and tab.count(css(".node")) == 0
 }
 
@@ -225,9 +228,7 @@ const first_version_save = `{"sea":6,"steps":[`
   + `{"choose":{"keep":6}},{"choose":{"keep":6}},{"choose":"send"},"swim_on"]}`
 
 test "a game that was saved by the first version has the same calf, and the same score" {
-  tab = open_blank_tab()
-  tab.store(:local, "game", first_version_save)
-  tab.visit("/")
+  tab = open_save(first_version_save)
   expect tab.texts(css(".node")) == [
     "Is the next roll safe?",
     "yes Keep 5s, or the nearest",
@@ -267,9 +268,7 @@ test "a finished game whose tree wasn't allowed is still finished, with the new 
 }
 
 test "a game whose tree wasn't allowed opens in the same hunt, and goes on being saved" {
-  tab = open_blank_tab()
-  tab.store(:local, "game", first_eighteen_hunts + "]}")
-  tab.visit("/")
+  tab = open_save(first_eighteen_hunts + "]}")
   expect text_of(tab, "#caption") == "The calf's hunt 9 of 10"
   expect text_of(tab, "#score") == "33 fish in all" and tab.count(css("#other-game")) == 0
   tab.click("Skip to end")
@@ -327,9 +326,7 @@ test "a game that's behind the saved one can't replace it, even by one step of t
 }
 
 test "a game that was saved with another tree can be given up for a new one" {
-  tab = open_blank_tab()
-  tab.store(:local, "game", json.encode(saved_with(:rule(:send), taught_carefully(3), 5)))
-  tab.visit("/")
+  tab = open_save(json.encode(saved_with(:rule(:send), taught_carefully(3), 5)))
   expect text_of(tab, "#caption") == "The calf's hunt 3 of 10"
   new_game(tab, :open_sea)
   push(tab, "Start over")

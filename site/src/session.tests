@@ -1,9 +1,9 @@
 // What a yes gives up, with one tab or two.
-import json
 import test_tabs { BrowserTab, css, wait }
 import ./driving {
-  crossing_best, dice, expect_hunt_7_again, keep, look_back, new_game, open_game, open_sea,
-  open_water, push, send, teach_again_from, text_of,
+  crossing_best, dice, expect_hunt_7_again, expect_saved, keep, look_back, new_game, one_wave_sent,
+  open_game, open_sea, open_water, push, save_elsewhere, saved_text, send, teach_again_from,
+  text_of,
 }
 import ./rules/samples { misled_in_hunt_7, played_out }
 
@@ -44,18 +44,18 @@ test "going back to the saved game asks before it drops a try, but not a game wi
 
 test "backing out of that changes nothing, though a calf that was hunting stays paused" {
   tab = open_game(misled_in_hunt_7())
-  tab.store(:local, "game", json.encode(Saved { sea: 3, steps: [:choose(:send)] }))
-  (screen, stored) = (tab.screen(), tab.stored(:local, "game"))
+  save_elsewhere(tab, one_wave_sent(3))
+  (screen, stored) = (tab.screen(), saved_text(tab))
   tab.click("Let the calf hunt")
   tab.click("Go back to it")
   if each(true, false) { tab.press("escape") } else { tab.click("Keep playing") }
   wait(3s)
-  expect tab.screen() == screen and tab.stored(:local, "game") == stored
+  expect tab.screen() == screen and saved_text(tab) == stored
 }
 
 test "going back asks nothing about a finished game" {
   tab = open_game(played_out(misled_in_hunt_7()))
-  tab.store(:local, "game", json.encode(Saved { sea: 3, steps: [:choose(:send)] }))
+  save_elsewhere(tab, one_wave_sent(3))
   push(tab, "Go back to it")
   expect place(tab) == sea_3_sent and tab.count(css("dialog")) == 0
 }
@@ -67,7 +67,7 @@ test "a yes to teach an unsaved try again leaves the saved game alone" {
   push(tab, "Teach again")
   expect place(tab) == "The Crossing | Sea 9 | Your hunt 4 of 10 | 20"
   expect dice(tab) == "1 6 4 3 2 2" and tab.has_text(css("#other-game"), "isn't saved")
-  expect tab.stored(:local, "game") == `{"sea":3,"water":"open_sea","steps":[{"choose":"send"}]}`
+  expect saved_text(tab) == `{"sea":3,"water":"open_sea","steps":[{"choose":"send"}]}`
 }
 
 // Two tabs in one game, whose calf is hunting in the first.
@@ -144,9 +144,9 @@ test "a new game stays saved while the old one's calf hunts on, and that tab say
 
 type Question = teach_again | start_over | replace_it | go_back
 
-// Opens a question about the saved game, or about going back to it, and returns the button that
-// says yes.
-fn ask(tab: BrowserTab, question: Question) -> Str {
+// Opens a question about the game that's saved, or about going back to it, and returns the button
+// that says yes.
+fn ask(tab: BrowserTab, question: Question, saved: Game) -> Str {
   match question {
     :teach_again => {
       teach_again_from(tab, 7)
@@ -162,10 +162,9 @@ fn ask(tab: BrowserTab, question: Question) -> Str {
       "Replace it"
     }
     :go_back => {
-      hunting = tab.stored(:local, "game")
-      tab.store(:local, "game", json.encode(Saved { sea: 3, steps: [:choose(:send)] }))
+      save_elsewhere(tab, one_wave_sent(3))
       tab.reload()
-      tab.store(:local, "game", hunting)
+      save_elsewhere(tab, Saved.of(saved))
       tab.click("Go back to it")
       "Leave it"
     }
@@ -177,7 +176,7 @@ test "no yes is undone by the steps that another tab's calf takes, heard or not"
   question = each(Question.all)
   taught = misled_in_hunt_7()
   tab = open_game(taught)
-  yes = ask(tab, question)
+  yes = ask(tab, question, taught)
   steps = played_out(taught).steps
   (taken, is_heard) = each(
     (taught.steps.size + 1, false),
@@ -185,12 +184,7 @@ test "no yes is undone by the steps that another tab's calf takes, heard or not"
     (steps.size, true),
     (steps.size, false),
   )
-  tab.store(
-    :local,
-    "game",
-    json.encode(Saved { ..Saved.of(taught), steps: steps[..taken] }),
-    is_heard: is_heard,
-  )
+  save_elsewhere(tab, Saved { ..Saved.of(taught), steps: steps[..taken] }, is_heard: is_heard)
   push(tab, yes)
   shown = place(tab)
   match question {
@@ -210,12 +204,12 @@ test "a yes never gives up a new try or a choice that another tab made meanwhile
   question = each(Question.teach_again, Question.start_over, Question.replace_it)
   taught = misled_in_hunt_7(hunts: 8)
   tab = open_game(taught)
-  yes = ask(tab, question)
+  yes = ask(tab, question, taught)
   steps = each(taught.taught_again_from(3).steps, taught.steps + [Step.choose(:keep(6))])
-  theirs = json.encode(Saved { ..Saved.of(taught), steps })
-  tab.store(:local, "game", theirs)
+  theirs = Saved { ..Saved.of(taught), steps }
+  save_elsewhere(tab, theirs)
   push(tab, yes)
-  expect tab.stored(:local, "game") == theirs
+  expect_saved(tab, theirs)
   expect tab.is_visible(if question == :replace_it { "Go back to it" } else { lapse })
 }
 

@@ -1,8 +1,6 @@
-import json
 import test_tabs { BrowserTab, css, wait }
-import ../driving { open_game, open_sea, paint_at }
+import ../driving { one_wave_sent, open_game, open_sea, paint_at, save_elsewhere }
 import ../rules/samples { played_out, taught_carefully }
-import ../saving { Saved }
 
 with test_tabs
 
@@ -16,9 +14,7 @@ fn orca_spots(tab: BrowserTab, above_edge: F64) -> Int {
 
 fn fit_to_laptop(tab: BrowserTab, has_notice: Bool) {
   tab.resize(1366, 768)
-  if has_notice {
-    tab.store(:local, "game", json.encode(Saved { sea: 1, steps: [:choose(:send)] }))
-  }
+  if has_notice { save_elsewhere(tab, one_wave_sent(1)) }
 }
 
 // Sea 1064 opens with six alike, so every orca is in the wave.

@@ -1,8 +1,10 @@
-import json
 import test_tabs { css, wait }
-import ../driving { bottom_of, catches, choose, open_game, open_sea, play_steps, text_of }
+import ../driving {
+  bottom_of, catches, choose, one_wave_sent, open_game, open_sea, play_steps, save_elsewhere,
+  text_of,
+}
 import ../rules/samples {
-  played_out, taught_never_to_send, taught_by_whim, taught_carefully, taught_in_the_crossing,
+  played_out, taught_by_whim, taught_carefully, taught_in_the_crossing, taught_never_to_send,
   taught_to_send,
 }
 import ../rules/water { Water }
@@ -60,7 +62,7 @@ test "opening a finished game leaves the best score as it was, even if its calf 
   expect text_of(tab, ".results h2 b") == "18 fish" and tab.stored(:local, "best") == "10"
 
   // The next game that's played to its end still counts.
-  tab.store(:local, "game", json.encode(Saved.of(taught_carefully(14))))
+  save_elsewhere(tab, Saved.of(taught_carefully(14)))
   tab.click("Skip to end")
   expect tab.stored(:local, "best") == "{played_out(taught_carefully(14)).score()}"
 }
@@ -107,7 +109,7 @@ test "the whole final screen shows in a window of 1366 by 768, even with a tall 
   expect bottom_of(tab, ".hint") <= bottom_of(tab, ".mind")
 
   // A notice that the game isn't saved takes up another line.
-  tab.store(:local, "game", json.encode(Saved { sea: 1, steps: [:choose(:send)] }))
+  save_elsewhere(tab, one_wave_sent(1))
   expect tab.is_visible("Go back to it") and bottom_of(tab, ".scorecard") <= 768.0
 }
 

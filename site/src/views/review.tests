@@ -1,8 +1,8 @@
-import json
 import test_tabs { BrowserTab, css, wait }
 import ../driving {
-  catches, choose, crossing_best, dice, expect_hunt_7_again, keep, look_back, open_game, open_sea,
-  open_water, play, push, send, teach_again_from, text_of,
+  catches, choose, crossing_best, dice, expect_hunt_7_again, expect_saved, keep, look_back,
+  open_game, open_sea, open_water, play, push, save_elsewhere, saved_text, send,
+  sixes_kept_in_sea_3, teach_again_from, text_of,
 }
 import ../rules/game { replay }
 import ../rules/samples {
@@ -47,8 +47,7 @@ test "one game is taught again three times, and the best of its scores stays" {
   play(tab, mended_from_hunt_7)
   wait(5s)
   expect text_of(tab, "#caption, #play") == "The calf's hunt 1 of 10 | Let the calf hunt"
-  expect Saved.of(taught_in_the_crossing())
-    == json.decode<Saved>(tab.stored(:local, "game") else "")
+  expect_saved(tab, Saved.of(taught_in_the_crossing()))
   tab.click("Skip to end")
   expect text_of(tab, ".subtotal") == "68 | 59"
   expect text_of(tab, ".results h2") == "Together you caught 127 fish. Your best yet!"
@@ -100,11 +99,11 @@ test "a game that's under way is taught again only after a yes" {
   game = misled_in_hunt_7()
   tab = open_game(each(game, replay(9, :crossing, game.steps[..game.steps.size - 4])))
   tab.press("3")
-  (screen, saved) = (tab.screen(), tab.stored(:local, "game"))
+  (screen, saved) = (tab.screen(), saved_text(tab))
   teach_again_from(tab, 7)
   expect tab.is_visible("Teach again from your hunt 7?") and tab.count(css(".moves")) == 0
   push(tab, "Keep playing")
-  expect tab.screen() == screen and tab.stored(:local, "game") == saved
+  expect tab.screen() == screen and saved_text(tab) == saved
 
   teach_again_from(tab, 7)
   push(tab, "Teach again")
@@ -163,21 +162,22 @@ test "another tab in the same game follows the new try, and plays on in it" {
 
 test "a yes doesn't clear a choice that another tab made while the player was being asked" {
   tab = open_game(replay(3, :open_sea, [:choose(:send), :swim_on]))
-  ahead = json.encode(Saved { sea: 3, steps: [:choose(:send), :swim_on, :choose(:send)] })
+  ahead = Saved { sea: 3, steps: [:choose(:send), :swim_on, :choose(:send)] }
   teach_again_from(tab, 1)
-  tab.store(:local, "game", ahead, is_heard: each(true, false))
+  save_elsewhere(tab, ahead, is_heard: each(true, false))
   push(tab, "Teach again")
-  expect tab.stored(:local, "game") == ahead and text_of(tab, "#caption") == "Your hunt 2 of 10"
+  expect_saved(tab, ahead)
+  expect text_of(tab, "#caption") == "Your hunt 2 of 10"
 }
 
 test "a new try doesn't save over another game that's under way, until the player says so" {
   tab = open_game(played_out(misled_in_hunt_7()))
-  other = json.encode(Saved { sea: 3, steps: [:choose(:keep(6))] })
-  tab.store(:local, "game", other, is_heard: each(true, false))
+  other = sixes_kept_in_sea_3
+  save_elsewhere(tab, other, is_heard: each(true, false))
   teach_again_from(tab, 7)
   expect text_of(tab, "#caption") == "Your hunt 7 of 10" and tab.is_visible("Go back to it")
   send(tab)
-  expect tab.stored(:local, "game") == other
+  expect_saved(tab, other)
   push(tab, "Replace it")
   tab.reload()
   expect catches(tab, ".player") == "12 0 8 14 7 7 0"
@@ -187,10 +187,10 @@ test "a tab that missed the new try catches up, and doesn't bring the cleared hu
   game = misled_in_hunt_7()
   (steps, key) = each((game.steps, "n"), (game.steps[..game.steps.size - 4], "s"))
   tab = open_game(replay(9, :crossing, steps))
-  again = json.encode(Saved.of(game.taught_again_from(6)))
-  tab.store(:local, "game", again, is_heard: false)
+  again = Saved.of(game.taught_again_from(6))
+  save_elsewhere(tab, again, is_heard: false)
   tab.press(key)
-  expect tab.stored(:local, "game") == again
+  expect_saved(tab, again)
   expect_hunt_7_again(tab)
 }
 
@@ -215,7 +215,7 @@ test "a look back closes when another tab clears its hunt, even if the new try h
   look_back(tab, 2)
   expect tab.is_visible(button)
   again = Saved { sea: 3, steps: [:choose(:keep(5)), :choose(:keep(6)), :choose(:send)] }
-  tab.store(:local, "game", json.encode(again))
+  save_elsewhere(tab, again)
   expect text_of(tab, "#caption") == "Your hunt 1 of 10" and not tab.is_visible(button)
 }
 

@@ -1,9 +1,10 @@
-import json
 import test_tabs { BrowserTab, css, wait }
-import ../driving { bottom_of, dice, keep, open_game, open_sea, open_water, push, send, text_of }
+import ../driving {
+  bottom_of, dice, keep, open_game, open_sea, open_water, push, save_elsewhere, send, text_of,
+}
 import ../rules/game { replay }
 import ../rules/hunt { Choice }
-import ../rules/samples { taught_never_to_send, taught_by_whim, taught_carefully }
+import ../rules/samples { taught_by_whim, taught_carefully, taught_never_to_send }
 import ../rules/water { Water }
 import ../saving { Saved }
 
@@ -144,11 +145,7 @@ test "nor does a tall tree move them, or the notice that the game isn't saved" {
   tab = open_sea(3)
   tab.resize(1366, 768)
   place = bottom_of(tab, ".buttons")
-  tab.store(
-    :local,
-    "game",
-    json.encode(Saved.of(each(taught_never_to_send(71), taught_by_whim(47)))),
-  )
+  save_elsewhere(tab, Saved.of(each(taught_never_to_send(71), taught_by_whim(47))))
   expect tab.is_visible("Go back to it")
   expect bottom_of(tab, ".buttons") == place and bottom_of(tab, ".scorecard") <= 768.0
   tab.click("Go back to it")

@@ -1,6 +1,6 @@
 import test_tabs { BrowserTab, css, open_blank_tab, wait }
 import ../driving {
-  choose, dice, keep, new_game, open_game, open_sea, open_water, play, push, text_of,
+  choose, dice, keep, new_game, open_game, open_sea, open_water, play, push, saved_text, text_of,
 }
 import ../rules/samples { played_out, taught_to_send }
 
@@ -71,7 +71,7 @@ test "an old best belongs to the Open Sea, and backing out changes nothing" {
   }
 
   expect text_of(tab, "#water") == "The Open Sea" and dice(tab) == "6 1 6 1 6 5"
-  expect tab.screen() == before and tab.stored(:local, "game") == save_without_a_water
+  expect tab.screen() == before and saved_text(tab) == save_without_a_water
 }
 
 test "a game that's under way gives way to the chosen water after a yes" {
