@@ -13,6 +13,22 @@ test "the page opens on a floe, even from a link that names no sea" {
   expect tab.name_of(css("canvas")).starts_with("A floe with")
 }
 
+test "a first hunt goes as README.md shows" {
+  tab = open_sea(3)
+  expect dice(tab) == "6 2 6 5 4 5"
+  keep(tab, 6)
+  expect dice(tab) == "6 1 6 1 6 5"
+  expect text_of(tab, "#speech") == "Oh! So that's how it's done. Here I'd keep three 6s."
+  push(tab, "Send three 6s for 6 fish")
+  expect text_of(tab, "#news") == "A wave of 18 washes off 6 of 11 fish."
+  expect tab.texts(css(".node"))
+    == ["Is the next roll safe?", "yes Keep the biggest set", "no Send the wave"]
+  push(tab, "Next floe")
+  keep(tab, 6)
+  expect dice(tab) == "2 5 2 6 5 6"
+  expect text_of(tab, "#speech") == "Just what I'd have done. Here I'd send the wave."
+}
+
 test "nothing can be rolled until a number is picked, and a pick takes its whole set" {
   tab = open_sea(3)
   expect tab.name_of(css("canvas"))

@@ -15,7 +15,7 @@ pub fn open_water(number: Int, water: Water) -> BrowserTab {
   open_link("/?sea={number}&water={water.name}")
 }
 
-fn open_link(address: Str) -> BrowserTab {
+pub fn open_link(address: Str) -> BrowserTab {
   tab = open_tab(address)
   tab.set_frame_rate(2)
   tab

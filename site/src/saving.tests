@@ -359,6 +359,15 @@ test "without a valid sea the water is ignored, and an old save opens in the Ope
   expect text_of(tab, "#water, .sea") == "The Open Sea | Sea 3" and dice(tab) == "6 1 6 1 6 5"
 }
 
+test "sea 99999 is the last, so a link to the next opens the saved game in its own water" {
+  tab = open_sea(99_999)
+  expect dice(tab) == "6 6 6 4 5 6"
+  send(tab)
+  expect text_of(tab, "#score") == "12 fish in all"
+  tab.visit("/?sea=100000&water=reef")
+  expect text_of(tab, "#water, .sea, #score") == "The Open Sea | Sea 99999 | 12 fish in all"
+}
+
 test "the same sea in another water is another game, in another tab too" {
   set_time_limit(120s)
   first = open_water(3, :reef)

@@ -2,8 +2,8 @@
 import test_tabs { BrowserTab, css, wait }
 import ./driving {
   crossing_best, dice, expect_hunt_7_again, expect_saved, keep, look_back, new_game, one_wave_sent,
-  open_game, open_sea, open_water, push, save_elsewhere, saved_text, send, teach_again_from,
-  text_of,
+  open_game, open_link, open_sea, open_water, push, save_elsewhere, saved_text, send,
+  teach_again_from, text_of,
 }
 import ./rules/samples { misled_in_hunt_7, played_out }
 
@@ -238,4 +238,103 @@ test "a move in another tab in the same sea doesn't drop a try that was never sa
   push(tab, "Leave it")
   push(other, "Next floe")
   expect place(tab) == place(other) and text_of(tab, "#caption") == "Your hunt 2 of 10"
+}
+
+fn expect_asked(tab: BrowserTab, title: Str, detail: Str, buttons: Str, is_red: Bool) {
+  expect text_of(tab, "dialog h2, dialog p, dialog button") == "{title} | {detail} | {buttons}"
+  expect tab.count(css("dialog button:last-child.danger")) == if is_red { 1 } else { 0 }
+}
+
+test "each of the four questions has its own words, and a yes to go back can lapse" {
+  set_time_limit(240s)
+  first = open_sea(3)
+  send(first)
+  new_game(first, :glacier)
+  expect_asked(
+    first,
+    "Leave this game?",
+    "You'll start again in the Glacier, with a calf that knows nothing.",
+    "Keep playing | Start over",
+    is_red: false,
+  )
+  push(first, "Keep playing")
+
+  teach_again_from(first, 1)
+  expect_asked(
+    first,
+    "Teach again from your hunt 1?",
+    "This game isn't over. You'll lose that hunt and any later ones.",
+    "Keep playing | Teach again",
+    is_red: true,
+  )
+  push(first, "Keep playing")
+
+  second = open_sea(1)
+  send(second)
+  expect_asked(
+    second,
+    "Replace your saved game?",
+    "This browser keeps one game, so playing here loses the one that you haven't finished.",
+    "Keep it | Replace it",
+    is_red: true,
+  )
+  push(second, "Replace it")
+
+  push(first, "Go back to it")
+  expect_asked(
+    first,
+    "Leave this game?",
+    "It isn't saved, so you'll lose it if you go back to the other one.",
+    "Keep playing | Leave it",
+    is_red: true,
+  )
+
+  second.visit("/?sea=3")
+  keep(second, 6)
+  push(second, "Replace it")
+  push(first, "Leave it")
+  expect first.is_visible(lapse)
+  expect dice(first) == "6 1 6 1 6 5" and dice(second) == "6 1 6 1 6 5"
+}
+
+test "a try from a finished game is saved over a newer game with no lesson, unasked" {
+  set_time_limit(240s)
+  first = open_game(misled_in_hunt_7())
+  first.click("Skip to end")
+  second = open_link("/")
+  new_game(second, :reef)
+  sea = text_of(second, ".sea").lower_ascii()
+  expect first.has_text(
+    css("#other-game"),
+    "This game isn't saved, because you have a newer one in {sea} in the Reef.",
+  )
+
+  teach_again_from(first, 7)
+  expect_hunt_7_again(first)
+  expect_saved(first, Saved.of(misled_in_hunt_7(hunts: 6)))
+  expect second.has_text(css("#other-game"), "you have one under way in sea 9 in the Crossing.")
+}
+
+test "a try that was never saved follows another tab once it would lose nothing by that" {
+  set_time_limit(240s)
+  first = open_game(misled_in_hunt_7())
+  first.click("Skip to end")
+  second = open_sea(3)
+  send(second)
+  teach_again_from(first, 2)
+  unsaved = ("The Crossing | Sea 9 | Your hunt 2 of 10 | 12", "6 3 4 4 6 6")
+  expect (place(first), dice(first)) == unsaved
+  expect first.has_text(css("#other-game"), "isn't saved")
+
+  second.visit("/?sea=9&water=crossing")
+  keep(second, 6)
+  push(second, "Replace it")
+  expect (place(first), dice(first)) == unsaved
+
+  send(second)
+  push(second, "Next floe")
+  keep(second, 3)
+  for tab in [first, second] {
+    expect text_of(tab, "#caption") == "Your hunt 2 of 10" and dice(tab) == "6 3 5 3 3 5"
+  }
 }

@@ -1,7 +1,7 @@
 import test_tabs { css, wait }
 import ../driving {
-  bottom_of, catches, choose, one_wave_sent, open_game, open_sea, play_steps, save_elsewhere,
-  text_of,
+  bottom_of, catches, choose, one_wave_sent, open_game, open_sea, play, play_steps, save_elsewhere,
+  teach_again_from, text_of,
 }
 import ../rules/samples {
   played_out, taught_by_whim, taught_carefully, taught_in_the_crossing, taught_never_to_send,
@@ -52,6 +52,19 @@ test "a higher score replaces the best" {
   tab.store(:local, "best", "90")
   tab.click("Skip to end")
   expect tab.stored(:local, "best") == "91"
+}
+
+test "a calf that only sends is a Bubble blower, and a tie with the best is still the best yet" {
+  set_time_limit(240s)
+  tab = open_sea(1)
+  play(tab, "S ".repeat(10))
+  tab.click("Skip to end")
+  expect text_of(tab, ".results h2") == "Together you caught 42 fish. Your best yet!"
+  expect text_of(tab, "#report b, .ranks [aria-current=true] b") == "20 fish | Bubble blower"
+  teach_again_from(tab, 10)
+  play(tab, "S")
+  tab.click("Skip to end")
+  expect text_of(tab, ".results h2") == "Together you caught 42 fish. Your best yet!"
 }
 
 // The first version's calf brought this game to 10 fish.
