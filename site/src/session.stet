@@ -1,10 +1,9 @@
 // The game that's being played in this tab.
 import router
 import storage
-import widgets/dialog
-import widgets/toasts
 import ./calf/reaction { Reaction, react }
 import ./calf/tree { Decision }
+import ./prompts { Prompt }
 import ./rules/dice { Face, Wave, wave_of }
 import ./rules/game { Game, Step, replay }
 import ./rules/sea { Sea, sea_count }
@@ -92,26 +91,19 @@ pub action press(step: Step) {
   skip if running
 
   if teach_again.running { return }
-  if not await make_room() { return }
+  if not await ask_to_make_room() { return }
   take_step(step)
   sound.announce(@game.hunt)
   if @reaction is some(reaction) { sound.chirp(reaction) }
   await sleep(400ms)
 }
 
-// Returns false if the player keeps the other game, or another tab changes this one meanwhile.
-fn make_room() -> Bool {
+// This question is about losing the saved game, where the other three are about the one on the
+// table. Returns false if the player's step mustn't go ahead.
+fn ask_to_make_room() -> Bool {
   other = copy @saved.value
   if not other.is_in_the_way_of(@game) { return true }
-  before = Saved.of(@game)
-  is_sure = await dialog.confirm(
-    "Replace your saved game?",
-    detail: "This browser keeps one game, so playing here loses the one that you haven't finished.",
-    accept: "Replace it",
-    decline: "Keep it",
-    is_destructive: true,
-  )
-  if not is_sure or not is_still_playing(before) { return false }
+  if await ask(:replace_saved_game) != :go_ahead { return false }
   save(given_up: other)
   true
 }
@@ -121,29 +113,34 @@ pub fn advance_calf() {
   take_step(if @game.hunt.is_over() { :swim_on } else { :let_calf_choose })
 }
 
-// Catches up with other tabs. Saving can't tell a new try from a game that's behind, so a tab that
-// had missed one would bring back the hunts that it cleared.
-fn was_behind() -> Bool {
+// Reads the save again, in case this tab has missed a change. That may swap the game on the table.
+fn catch_up() { @saved.read_again() }
+
+type Verdict = go_ahead | declined | lapsed
+
+// Every question is asked here. Other tabs play on while it's open, so a yes may come too late.
+fn ask(prompt: Prompt) -> Verdict {
   seen = Saved.of(@game)
-  @saved.read_again()
-  Saved.of(@game) != seen
+  if await prompts.confirm(prompt) { catch_up_or_lapse(seen) } else { :declined }
 }
 
-// Catches up too, before a press or a yes that was about `seen` takes effect. That lapses if
-// another tab has changed the player's choices, and the page says so.
-fn is_still_playing(seen: Saved) -> Bool {
-  @saved.read_again()
-  if Saved.of(@game).is_same_game_as(seen) { return true }
-  toasts.show(
-    "Nothing happened, because the game changed in another tab.",
-    kind: :warning,
-    duration: 10s,
-  )
-  false
+// Catches up before a press or a yes that was about `seen` takes effect. That lapses if another tab
+// has changed the player's choices, and the page says so.
+fn catch_up_or_lapse(seen: Saved) -> Verdict {
+  catch_up()
+  if Saved.of(@game).is_same_game_as(seen) { return :go_ahead }
+  prompts.explain_lapse()
+  :lapsed
 }
 
 fn take_step(step: Step) {
-  if was_behind() { return }
+  // Saving can't tell a new try from a game that's behind, so a tab that had missed one would bring
+  // back the hunts that it cleared. The step was meant for the dice that were seen, so it's
+  // dropped.
+  seen = Saved.of(@game)
+  catch_up()
+  if Saved.of(@game) != seen { return }
+
   before = copy @game.tree
   if not @game.apply(step) { return }
   if step == :swim_on { (@picked, @reaction) = (none, none) }
@@ -158,7 +155,7 @@ fn take_step(step: Step) {
 fn save(given_up: Saved? = none) {
   played = @game
   @saved.change(it => it.record(played, given_up)) catch InTheWay(_) {
-    @saved.read_again()
+    catch_up()
     return
   }
 
@@ -188,20 +185,12 @@ fn leave_for(take game: Game) {
 // Otherwise a reload would go back to the sea that the address names.
 fn forget_link() { router.replace("/") }
 
+// This saves nothing, since the game that it opens is the saved one.
 pub action go_back_to_saved_game() {
   skip if running
 
-  left = Saved.of(@game)
-  if left.is_under_way() {
-    is_sure = await dialog.confirm(
-      "Leave this game?",
-      detail: "It isn't saved, so you'll lose it if you go back to the other one.",
-      accept: "Leave it",
-      decline: "Keep playing",
-      is_destructive: true,
-    )
-    if not is_sure or not is_still_playing(left) { return }
-  }
+  must_ask = Saved.of(@game).is_under_way()
+  if must_ask and await ask(:go_back) != :go_ahead { return }
 
   leave_for(opening_game(@saved.value, none) else return)
   forget_link()
@@ -211,43 +200,31 @@ pub action start_over(water: Water) {
   skip if running
 
   left = Saved.of(@game)
-  if left.is_under_way() {
-    is_sure = await dialog.confirm(
-      "Leave this game?",
-      detail: "You'll start again in the {water.title}, with a calf that knows nothing.",
-      accept: "Start over",
-      decline: "Keep playing",
-    )
-    if not is_sure or not is_still_playing(left) { return }
-  }
+  must_ask = left.is_under_way()
+  if must_ask and await ask(:start_over(water)) != :go_ahead { return }
 
   leave_for(Game(random_sea(), water))
   forget_link()
-  save(given_up: if left.is_under_way() { left } else { none })
+  save(given_up: if must_ask { left } else { none })
 }
 
-// Starts a new try at one of the player's hunts, counting from 0.
+// Starts a new try at one of the player's hunts, counting from 0. It stays in the same sea, so it
+// keeps any link.
 pub action teach_again(index: Int) {
   skip if running
 
+  // A try is cut from the game on the table, so that has to be up to date even if nothing is asked.
   left = Saved.of(@game)
   again = @game.taught_again_from(index)
-  if not is_still_playing(left) { return }
-  must_give_up = Saved.of(@game).is_in_the_way_of(again)
-  if must_give_up {
-    is_sure = await dialog.confirm(
-      "Teach again from your hunt {index + 1}?",
-      detail: "This game isn't over. You'll lose that hunt and any later ones.",
-      accept: "Teach again",
-      decline: "Keep playing",
-      is_destructive: true,
-    )
-    if not is_sure or not is_still_playing(left) { return }
-  }
+  if catch_up_or_lapse(left) != :go_ahead { return }
+
+  // A try keeps the earlier hunts, so even a game that's under way may have nothing to lose.
+  must_ask = Saved.of(@game).is_in_the_way_of(again)
+  if must_ask and await ask(:teach_again(index + 1)) != :go_ahead { return }
 
   leave_for(again)
   @is_only_here = true
-  save(given_up: if must_give_up { left } else { none })
+  save(given_up: if must_ask { left } else { none })
 
   // The dice and their buttons were under the dialog, so they wait out a double click.
   await sleep(400ms)

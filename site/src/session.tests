@@ -146,7 +146,7 @@ type Question = teach_again | start_over | replace_it | go_back
 
 // Opens a question about the game that's saved, or about going back to it, and returns the button
 // that says yes.
-fn ask(tab: BrowserTab, question: Question, saved: Game) -> Str {
+fn bring_up(tab: BrowserTab, question: Question, saved: Game) -> Str {
   match question {
     :teach_again => {
       teach_again_from(tab, 7)
@@ -176,7 +176,7 @@ test "no yes is undone by the steps that another tab's calf takes, heard or not"
   question = each(Question.all)
   taught = misled_in_hunt_7()
   tab = open_game(taught)
-  yes = ask(tab, question, taught)
+  yes = bring_up(tab, question, taught)
   steps = played_out(taught).steps
   (taken, is_heard) = each(
     (taught.steps.size + 1, false),
@@ -204,7 +204,7 @@ test "a yes never gives up a new try or a choice that another tab made meanwhile
   question = each(Question.teach_again, Question.start_over, Question.replace_it)
   taught = misled_in_hunt_7(hunts: 8)
   tab = open_game(taught)
-  yes = ask(tab, question, taught)
+  yes = bring_up(tab, question, taught)
   steps = each(taught.taught_again_from(3).steps, taught.steps + [Step.choose(:keep(6))])
   theirs = Saved { ..Saved.of(taught), steps }
   save_elsewhere(tab, theirs)
