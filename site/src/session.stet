@@ -19,7 +19,8 @@ pub var game = opening_game(@saved.value, link()) else Game(random_sea(), :open_
 // This game was already over when the page loaded.
 pub var was_finished_earlier = @game.phase == :finished
 
-// This game is a new try that has never been saved, so no other tab knows of it.
+// This game is a new try that has never been saved, so no other tab knows of it. `open` sets this,
+// and the first save clears it.
 pub var is_only_here = false
 
 // The browser keeps one game. This is that game, if it keeps this tab's from being saved.
@@ -76,8 +77,16 @@ fn link() -> Link? {
   Link { sea, water: Water.from_name(router.query("water") else "") else :open_sea }
 }
 
+// For this long after a step or a new try, a press may be the second half of a double click. It
+// mustn't take a risky roll, or teach a lesson that wasn't meant.
+fn wait_out_double_click() { await sleep(400ms) }
+
+// A new try puts its dice and their buttons where the dialog was, so they all ignore presses until
+// its wait is over. A step's own wait holds up only the next step, and a number can be picked.
+fn is_try_starting() -> Bool { teach_again.running }
+
 pub fn pick(face: Face) {
-  if teach_again.running { return }
+  if is_try_starting() { return }
   if @is_players_turn and @game.hunt.now.dice.has(face) { @picked = face }
 }
 
@@ -85,17 +94,16 @@ pub fn roll() {
   if @is_players_turn and @picked is some(face) { press(:choose(:keep(face))) }
 }
 
-// A step of the player's is followed by a short deaf spell, so that a double click can't take a
-// risky roll, or teach a lesson that wasn't meant.
+// Takes a step of the player's, unless the last one is still waiting out a double click.
 pub action press(step: Step) {
   skip if running
 
-  if teach_again.running { return }
+  if is_try_starting() { return }
   if not await ask_to_make_room() { return }
   take_step(step)
   sound.announce(@game.hunt)
   if @reaction is some(reaction) { sound.chirp(reaction) }
-  await sleep(400ms)
+  await wait_out_double_click()
 }
 
 // This question is about losing the saved game, where the other three are about the one on the
@@ -168,14 +176,14 @@ fn follow_other_tab() {
   if not (@is_only_here and Saved.of(@game).is_in_the_way_of(theirs)) { open(theirs) }
 }
 
-fn open(take game: Game) {
+fn open(take game: Game, is_new_try: Bool = false) {
   (@game, @picked, @reaction, @was_finished_earlier) = (game, none, none, false)
-  @is_only_here = false
+  @is_only_here = is_new_try
 }
 
 // Every button that puts another game on the table does it here.
-fn leave_for(take game: Game) {
-  open(game)
+fn leave_for(take game: Game, is_new_try: Bool = false) {
+  open(game, is_new_try: is_new_try)
 
   // Show the top of the page, or as near to it as leaves the dice and their buttons in view.
   Window.scroll("html", 0, 0)
@@ -222,10 +230,7 @@ pub action teach_again(index: Int) {
   must_ask = Saved.of(@game).is_in_the_way_of(again)
   if must_ask and await ask(:teach_again(index + 1)) != :go_ahead { return }
 
-  leave_for(again)
-  @is_only_here = true
+  leave_for(again, is_new_try: true)
   save(given_up: if must_ask { left } else { none })
-
-  // The dice and their buttons were under the dialog, so they wait out a double click.
-  await sleep(400ms)
+  await wait_out_double_click()
 }
