@@ -3,6 +3,7 @@
 // version learned another tree from them, the calf's hunts may now take more steps than were saved,
 // or fewer.
 import json { Json }
+import ./link { Link }
 import ./rules/game { Game, Step, hunts_per_half, replay }
 import ./rules/sea { Sea }
 import ./rules/water { Water }
@@ -16,6 +17,27 @@ pub fn Saved.of(game: Game) -> Saved {
   claim result.is_under_way() == (game.phase != :finished and not game.lessons.is_empty())
 
   Saved { sea: game.sea, water: game.water, steps: game.steps }
+}
+
+// The game to open with. A link comes before a game that was saved in another sea or water.
+pub fn opening_game(saved: Saved, linked: Link?) -> Game? {
+  claim (result is none) == (linked is none and saved.sea is none)
+  claim if result is some(game) {
+    if linked is some(link) {
+      game.sea == link.sea and game.water == link.water
+    } else {
+      game.sea == saved.sea and game.water == saved.water
+    }
+  }
+
+  // Saved steps are never played in any water but their own.
+  claim if result is some(game) and game.water != saved.water { game.steps.is_empty() }
+
+  if linked is some(link) and not saved.is_in(link.sea, link.water) {
+    return Game(link.sea, link.water)
+  }
+
+  replay(try saved.sea, saved.water, saved.steps)
 }
 
 // The calf has had a lesson, and the game isn't over. Counting is much quicker than a replay.
@@ -118,29 +140,6 @@ fn Saved.is_start_of(self, later: Saved) -> Bool {
 
 // The same sea in another water is another game.
 pub fn Saved.is_in(self, sea: Sea, water: Water) -> Bool { @sea == sea and @water == water }
-
-pub data Link { sea: Sea, water: Water }
-
-// The game to open with. A link comes before a game that was saved in another sea or water.
-pub fn opening_game(saved: Saved, linked: Link?) -> Game? {
-  claim (result is none) == (linked is none and saved.sea is none)
-  claim if result is some(game) {
-    if linked is some(link) {
-      game.sea == link.sea and game.water == link.water
-    } else {
-      game.sea == saved.sea and game.water == saved.water
-    }
-  }
-
-  // Saved steps are never played in any water but their own.
-  claim if result is some(game) and game.water != saved.water { game.steps.is_empty() }
-
-  if linked is some(link) and not saved.is_in(link.sea, link.water) {
-    return Game(link.sea, link.water)
-  }
-
-  replay(try saved.sea, saved.water, saved.steps)
-}
 
 // However far the calf gets while the player is being asked, a yes still makes room.
 pub proof fn calf_never_cancels_a_yes(asked: Saved, calf_steps: [Step], found: Saved, next: Game) {

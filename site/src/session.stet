@@ -1,20 +1,20 @@
 // The game that's being played in this tab.
-import router
 import storage
 import ./calf/reaction { Reaction, react }
 import ./calf/tree { Decision }
+import ./link
 import ./prompts { Prompt }
 import ./rules/dice { Face, Wave, wave_of }
 import ./rules/game { Game, Step, replay }
 import ./rules/sea { Sea, sea_count }
 import ./rules/water { Water }
-import ./saving { InTheWay, Link, Saved, opening_game }
+import ./saving { InTheWay, Saved, opening_game }
 import ./scene/stage { Stage }
 import ./sound
 
 live saved = storage.slot("game", Saved {}, on.outside_change: follow_other_tab())
 
-pub var game = opening_game(@saved.value, link()) else Game(random_sea(), :open_sea)
+pub var game = opening_game(@saved.value, link.current()) else Game(random_sea(), :open_sea)
 
 // This game was already over when the page loaded.
 pub var was_finished_earlier = @game.phase == :finished
@@ -71,11 +71,6 @@ fn current_decision() -> Decision? {
 }
 
 fn random_sea() -> Sea { 1 + Random.below(sea_count) }
-
-fn link() -> Link? {
-  sea = try Sea.of(try (try router.query("sea")).to_int())
-  Link { sea, water: Water.from_name(router.query("water") else "") else :open_sea }
-}
 
 // For this long after a step or a new try, a press may be the second half of a double click. It
 // mustn't take a risky roll, or teach a lesson that wasn't meant.
@@ -190,9 +185,6 @@ fn leave_for(take game: Game, is_new_try: Bool = false) {
   Window.scroll_into_view("tray")
 }
 
-// Otherwise a reload would go back to the sea that the address names.
-fn forget_link() { router.replace("/") }
-
 // This saves nothing, since the game that it opens is the saved one.
 pub action go_back_to_saved_game() {
   skip if running
@@ -201,7 +193,7 @@ pub action go_back_to_saved_game() {
   if must_ask and await ask(:go_back) != :go_ahead { return }
 
   leave_for(opening_game(@saved.value, none) else return)
-  forget_link()
+  link.forget()
 }
 
 pub action start_over(water: Water) {
@@ -212,7 +204,7 @@ pub action start_over(water: Water) {
   if must_ask and await ask(:start_over(water)) != :go_ahead { return }
 
   leave_for(Game(random_sea(), water))
-  forget_link()
+  link.forget()
   save(given_up: if must_ask { left } else { none })
 }
 

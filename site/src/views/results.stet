@@ -1,10 +1,10 @@
 // The end of a game: the score, and a report on the teaching.
-import browser
 import icons { Icon }
 import widgets/toasts
 import ../best
 import ../calf/report { Rank, catch_alone, practice_floes, rank_for, skill }
 import ../calf/tree { Tree }
+import ../link { Link }
 import ../rules/game { Game, hunts_per_half }
 import ../session
 import ./waters
@@ -61,13 +61,12 @@ pub view Results(game: Game, tree: Tree) {
 }
 
 fn copy_challenge(game: Game, rank: Rank) {
-  water = if game.water == :open_sea { "" } else { "&water={game.water.name}" }
-  link = "{window.location.origin}/?sea={game.sea}{water}"
+  address = Link { sea: game.sea, water: game.water }.address()
   boast = "My calf ({rank.title}) and I caught {game.score()} fish in the {game.water.title}."
-    + " Try the same dice: {link}"
+    + " Try the same dice: {address}"
   if await Clipboard.write(boast) {
     toasts.show("Copied your score, and a link to this sea.", kind: :success)
   } else {
-    toasts.show("This browser wouldn't copy. The link is {link}", kind: :warning, duration: 0s)
+    toasts.show("This browser wouldn't copy. The link is {address}", kind: :warning, duration: 0s)
   }
 }
