@@ -22,14 +22,14 @@ claim before session.save(given_up) { given_up is none or dialog.confirm returne
 
 // Nor does one give up the game on the table, saved or not.
 claim before session.leave_for(next) {
-  not Saved.of(session.game).is_in_the_way_of(next) or dialog.confirm returned true
+  not Saved.of(session.game).would_lose_progress_to(next) or dialog.confirm returned true
 }
 
 claim never uses session.open except [session.leave_for, session.follow_other_tab]
 
 // Nor does following another tab, if that tab can't have asked about this game.
 claim before session.open(next) {
-  not (session.is_only_here and Saved.of(session.game).is_in_the_way_of(next))
+  not (session.is_only_here and Saved.of(session.game).would_lose_progress_to(next))
     or dialog.confirm returned true
 }
 

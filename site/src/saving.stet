@@ -33,7 +33,7 @@ pub fn opening_game(saved: Saved, linked: Link?) -> Game? {
   // Saved steps are never played in any water but their own.
   claim if result is some(game) and game.water != saved.water { game.steps.is_empty() }
 
-  if linked is some(link) and not saved.is_in(link.sea, link.water) {
+  if linked is some(link) and not saved.has_sea_and_water(link.sea, link.water) {
     return Game(link.sea, link.water)
   }
 
@@ -60,12 +60,6 @@ fn Saved.choices(self) -> List<Step> {
   @steps.filter(step => step is :choose(_))
 }
 
-// The player's choices settle everything else, so the pod and the calf can go on, and it's still
-// the same game. With one choice more or less, it's another.
-pub fn Saved.is_same_game_as(self, other: Saved) -> Bool {
-  @sea == other.sea and @water == other.water and @choices() == other.choices()
-}
-
 fn Saved.hunts_left_behind(self) -> Int { @steps.count(step => step == :swim_on) }
 
 // Handing over is the player's last step, and any after that are the calf's.
@@ -82,6 +76,46 @@ fn Saved.calf_steps(self) -> Int {
   @steps.size - 1 - (@steps.find_last_where(step => step != :let_calf_choose) else -1)
 }
 
+// The two have the same floes and dice, whatever was done with them. The same sea in another water
+// is another game.
+pub fn Saved.has_sea_and_water(self, sea: Sea, water: Water) -> Bool {
+  @sea == sea and @water == water
+}
+
+// The two are one game, though either may be further on. The player's choices in a sea and water
+// settle everything else, so the pod and the calf can go on. With one choice more or less, it's
+// another game.
+pub fn Saved.has_same_choices_as(self, other: Saved) -> Bool {
+  @sea == other.sea and @water == other.water and @choices() == other.choices()
+}
+
+// This game is under way, and if `next` took its place, it would lose a choice, a hunt, or the
+// calf's place in a hunt that isn't over. That needs the player's yes. It's asked of the saved game
+// before a save, and of the game on the table, saved or not, before that's swapped for another.
+pub fn Saved.would_lose_progress_to(self, next: Game) -> Bool {
+  later = Saved.of(next)
+  is_carried_on = @has_sea_and_water(next.sea, next.water) and later.course().starts_with(@course())
+  is_calf_further_on =
+    @course() == later.course() and @calf_steps() > later.calf_steps() and not next.hunt.is_over()
+  @is_under_way() and (is_calf_further_on or not is_carried_on)
+}
+
+// `game` has been handed over, and so was saved then, but this game holds the save now. Even if it
+// has no lesson or is finished, the player has left `game` for it.
+fn Saved.has_superseded(self, game: Game) -> Bool {
+  is_this_game = @has_same_choices_as(Saved.of(game)) and @hunts_left_behind() >= hunts_per_half
+  game.phase != :teaching and @sea is not none and not is_this_game
+}
+
+pub type Obstacle = progress_to_lose | superseded
+
+// Why this save keeps `game` from being saved as it goes on. Both `record` and the page's notice go
+// by this.
+pub fn Saved.obstacle_to(self, game: Game) -> Obstacle? {
+  if @would_lose_progress_to(game) { return :progress_to_lose }
+  if @has_superseded(game) { :superseded } else { none }
+}
+
 // `later` is this same game, with no choice or hunt missing or changed.
 spec fn Saved.lives_on_in(self, later: Saved?) -> Bool {
   later is some(game)
@@ -95,9 +129,9 @@ pub data InTheWay {}
 
 // `given_up` is a game that the player has agreed to lose.
 pub fn Saved.record(edit self, game: Game, given_up: Saved?) {
-  spec is_agreed = given_up is some(left) and (old self).is_same_game_as(left)
+  spec is_agreed = given_up is some(left) and (old self).has_same_choices_as(left)
   spec is_wanted = (old self).is_under_way() and not is_agreed
-  spec would_bring_back = Saved.of(game).has_calf_begun() and (old self).shuts_out_calf_of(game)
+  spec would_bring_back = Saved.of(game).has_calf_begun() and (old self).has_superseded(game)
 
   // The calf's place in a hunt that isn't over would go back.
   spec would_rewind = not game.hunt.is_over()
@@ -114,32 +148,18 @@ pub fn Saved.record(edit self, game: Game, given_up: Saved?) {
   claim self == if succeeds { Saved.of(game) } else { old self }
 
   played = Saved.of(game)
-  is_given_up = given_up is some(left) and @is_same_game_as(left)
-  is_shut_out = played.has_calf_begun() and @shuts_out_calf_of(game)
-  if (@is_in_the_way_of(game) or is_shut_out) and not is_given_up { fail InTheWay {} }
+  is_given_up = given_up is some(left) and @has_same_choices_as(left)
+  is_refused = match @obstacle_to(game) {
+    none => false
+    some(:progress_to_lose) => true
+
+    // A calf mustn't bring back a game that was left, but handing over is the player's own step.
+    some(:superseded) => played.has_calf_begun()
+  }
+
+  if is_refused and not is_given_up { fail InTheWay {} }
   self = played
 }
-
-// A game is saved when it's handed over. So if another holds the save now, even one that has no
-// lesson or is finished, the player has left this one, and its calf mustn't bring it back.
-pub fn Saved.shuts_out_calf_of(self, game: Game) -> Bool {
-  is_this_game = @is_same_game_as(Saved.of(game)) and @hunts_left_behind() >= hunts_per_half
-  game.phase != :teaching and @sea is not none and not is_this_game
-}
-
-pub fn Saved.is_in_the_way_of(self, game: Game) -> Bool {
-  played = Saved.of(game)
-  is_calf_further_on =
-    @course() == played.course() and @calf_steps() > played.calf_steps() and not game.hunt.is_over()
-  @is_under_way() and (is_calf_further_on or not @is_start_of(played))
-}
-
-fn Saved.is_start_of(self, later: Saved) -> Bool {
-  @sea == later.sea and @water == later.water and later.course().starts_with(@course())
-}
-
-// The same sea in another water is another game.
-pub fn Saved.is_in(self, sea: Sea, water: Water) -> Bool { @sea == sea and @water == water }
 
 // However far the calf gets while the player is being asked, a yes still makes room.
 pub proof fn calf_never_cancels_a_yes(asked: Saved, calf_steps: [Step], found: Saved, next: Game) {

@@ -305,7 +305,7 @@ test "a game that was saved with any other tree opens in the same hunt, and can 
   expect game.hunt_number() == min(left_behind + 1, 10)
   expect (game.phase == :finished) == (left_behind == 10)
   expect game.hunts_by(:calf)[..left_behind] == played_out(taught).hunts_by(:calf)[..left_behind]
-  expect not saved.is_in_the_way_of(game)
+  expect not saved.would_lose_progress_to(game)
 
   var given_up = copy saved
   expect given_up.record(Game(1, :open_sea), Saved.of(game)) succeeds
@@ -320,9 +320,20 @@ test "a game that's behind the saved one can't replace it, even by one step of t
   steps = played_out(taught_carefully(3)).steps
   var game = Game(3, :open_sea)
   for taken, step in steps[..steps.size - 1] {
-    expect Saved { sea: 3, steps: steps[..taken + 1] }.is_in_the_way_of(game)
+    expect Saved { sea: 3, steps: steps[..taken + 1] }.would_lose_progress_to(game)
     expect game.apply(step)
   }
+}
+
+test "a newer game with no lesson lets a handover be saved, but not the calf's first step" {
+  newer = Saved.of(Game(1, :reef))
+  var game = taught_carefully(3), saved = copy newer
+  expect newer.obstacle_to(game) == :superseded
+  expect saved.record(game, none) succeeds
+
+  saved = copy newer
+  expect game.apply(:let_calf_choose)
+  expect saved.record(game, none) fails InTheWay {}
 }
 
 test "a game that was saved with another tree can be given up for a new one" {

@@ -23,12 +23,12 @@ pub var was_finished_earlier = @game.phase == :finished
 // and the first save clears it.
 pub var is_only_here = false
 
-// The browser keeps one game. This is that game, if it keeps this tab's from being saved.
-pub live other_game: Saved? = if @saved.value.is_in_the_way_of(@game)
-    or @saved.value.shuts_out_calf_of(@game) {
-  @saved.value
-} else {
+// The browser keeps one game. This is that game, if it keeps this tab's from being saved. `record`
+// lets the handover itself past a newer game. This looks ahead, and every later step is the calf's.
+pub live other_game: Saved? = if @saved.value.obstacle_to(@game) is none {
   none
+} else {
+  @saved.value
 }
 
 // The number that the player has picked out to keep. It's no lesson until they roll.
@@ -105,7 +105,7 @@ pub action press(step: Step) {
 // table. Returns false if the player's step mustn't go ahead.
 fn ask_to_make_room() -> Bool {
   other = copy @saved.value
-  if not other.is_in_the_way_of(@game) { return true }
+  if not other.would_lose_progress_to(@game) { return true }
   if await ask(:replace_saved_game) != :go_ahead { return false }
   save(given_up: other)
   true
@@ -131,7 +131,7 @@ fn ask(prompt: Prompt) -> Verdict {
 // has changed the player's choices, and the page says so.
 fn catch_up_or_lapse(seen: Saved) -> Verdict {
   catch_up()
-  if Saved.of(@game).is_same_game_as(seen) { return :go_ahead }
+  if Saved.of(@game).has_same_choices_as(seen) { return :go_ahead }
   prompts.explain_lapse()
   :lapsed
 }
@@ -166,9 +166,9 @@ fn save(given_up: Saved? = none) {
 }
 
 fn follow_other_tab() {
-  if not @saved.value.is_in(@game.sea, @game.water) { return }
+  if not @saved.value.has_sea_and_water(@game.sea, @game.water) { return }
   theirs = replay(@game.sea, @game.water, @saved.value.steps)
-  if not (@is_only_here and Saved.of(@game).is_in_the_way_of(theirs)) { open(theirs) }
+  if not (@is_only_here and Saved.of(@game).would_lose_progress_to(theirs)) { open(theirs) }
 }
 
 fn open(take game: Game, is_new_try: Bool = false) {
@@ -219,7 +219,7 @@ pub action teach_again(index: Int) {
   if catch_up_or_lapse(left) != :go_ahead { return }
 
   // A try keeps the earlier hunts, so even a game that's under way may have nothing to lose.
-  must_ask = Saved.of(@game).is_in_the_way_of(again)
+  must_ask = Saved.of(@game).would_lose_progress_to(again)
   if must_ask and await ask(:teach_again(index + 1)) != :go_ahead { return }
 
   leave_for(again, is_new_try: true)
