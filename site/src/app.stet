@@ -6,6 +6,7 @@ import ./saving { Saved }
 import ./scene/pen { CanvasLettering, Lettering }
 import ./scene/scene { Scene }
 import ./session
+import ./shown
 import ./views/header { Header }
 import ./views/mind { Mind }
 import ./views/results { Results }
@@ -37,7 +38,7 @@ view Page() {
   <main class="game dark" on.keydown={keys.hear(event)}>
     <Header/>
     <section class="panel" aria-label="The hunt">
-      <Scene stage={session.stage}/>
+      <Scene stage={shown.stage}/>
       if session.game.phase == :finished and session.game.tree is some(tree) {
         <Results game={session.game} tree={tree}/>
       } else {

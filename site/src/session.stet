@@ -1,15 +1,13 @@
 // The game that's being played in this tab.
 import storage
 import ./calf/reaction { Reaction, react }
-import ./calf/tree { Decision }
 import ./link
 import ./prompts { Prompt }
-import ./rules/dice { Face, Wave, wave_of }
+import ./rules/dice { Face }
 import ./rules/game { Game, Step, replay }
 import ./rules/sea { Sea, sea_count }
 import ./rules/water { Water }
 import ./saving { InTheWay, Saved, opening_game }
-import ./scene/stage { Stage }
 import ./sound
 
 live saved = storage.slot("game", Saved {}, on.outside_change: follow_other_tab())
@@ -37,38 +35,7 @@ pub var picked: Face? = none
 // How the calf took the latest lesson of this hunt.
 pub var reaction: Reaction? = none
 
-// What the calf makes of the dice on the table or, once the hunt is over, of its last choice.
-pub live decision = current_decision()
-
-// The set that stands out on the table.
-pub live held: Wave? = match @game.hunt.outcome {
-  some(:sent(wave) | :collapsed(wave)) => wave
-  none => kept_face().map(face => wave_of(@game.hunt.now.dice, face))
-}
-
-pub live stage = Stage {
-  hunter: @game.hunter(),
-  number: @game.hunt_number(),
-  floe: @game.hunt.now.floe,
-  wave: @held else @game.hunt.now.best_wave(),
-  outcome: @game.hunt.outcome,
-  reaction: @reaction,
-  is_finale: @game.phase == :finished,
-}
-
 pub live is_players_turn = @game.phase == :teaching and not @game.hunt.is_over()
-
-fn kept_face() -> Face? {
-  if @game.phase == :teaching { return @picked }
-  if (try @decision).choice is :keep(face) { face } else { none }
-}
-
-fn current_decision() -> Decision? {
-  if @game.phase == :finished { return none }
-  hunt = @game.hunt
-  situation = if hunt.is_over() { (try hunt.moves.last()).situation } else { hunt.now }
-  (try @game.tree).decide(situation)
-}
 
 fn random_sea() -> Sea { 1 + Random.below(sea_count) }
 

@@ -3,6 +3,7 @@ import ../calf/learning { max_questions }
 import ../calf/tree { Tree }
 import ../rules/hunt { Move }
 import ../session
+import ../shown
 import ./diagram { Diagram }
 import ./words
 
@@ -15,7 +16,7 @@ pub view Mind() {
     if session.game.tree is some(tree) {
       <div class="learned">
         if tree is :rule(_) { <p>"So far, the calf has one rule for every roll:"</p> }
-        <Diagram tree={tree} lessons={session.game.lessons} lit={session.decision?.branch}/>
+        <Diagram tree={tree} lessons={session.game.lessons} lit={shown.decision?.branch}/>
         if tree is :rule(_) and session.game.phase == :teaching {
           <small>"Do something else, and it will look for a question that explains why."</small>
         }
@@ -33,14 +34,14 @@ view Speech() {
   if session.game.phase == :finished {
     <b>"I caught {session.game.caught_by(:calf)} fish by myself! "</b>
     "Everything I know, I got from you."
-  } else if session.game.phase == :watching and session.decision is some(decision) {
+  } else if session.game.phase == :watching and shown.decision is some(decision) {
     <small>{words.reasons(decision.branch)}</small>
     if @hunt.is_over() and @hunt.moves.last() is some(last) {
       <b>"So I chose to {words.plan(last.situation, last.choice)}."</b>
     } else {
       <b>"So I'll {words.plan(@hunt.now, decision.choice)}."</b>
     }
-  } else if session.decision is some(decision) {
+  } else if shown.decision is some(decision) {
     if session.reaction is some(reaction) {
       "{reaction.words} "
     } else if @hunt.is_over() {

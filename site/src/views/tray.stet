@@ -5,6 +5,7 @@ import ../rules/dice { dice_count }
 import ../rules/game { hunts_per_half }
 import ../rules/hunt { Hunt, max_rerolls }
 import ../session
+import ../shown
 import ./die { Die }
 import ./words
 
@@ -18,7 +19,7 @@ pub view Tray() {
     </div>
     <p id="news" role="status">
       if not @hunt.is_over()
-          and session.held is some(wave)
+          and shown.held is some(wave)
           and words.reef_warning(@hunt.now.floe, wave) is some(warning) {
         <b>"{warning} "</b>
       }
@@ -32,7 +33,7 @@ pub view Tray() {
 
 fn news(hunt: Hunt) -> Text {
   if hunt.is_over() { return words.ending(hunt) }
-  if session.held is some(wave) {
+  if shown.held is some(wave) {
     prospects = words.prospects(hunt.now, wave)
     if not session.is_players_turn or wave == hunt.now.best_wave() { return prospects }
     return "{prospects} Sending takes the best wave, whatever is picked."
@@ -45,7 +46,7 @@ fn news(hunt: Hunt) -> Text {
 view DiceRow(hunt: Hunt) {
   <div class="dice" class.lost={hunt.outcome is some(:collapsed(_))} role="group" aria-label="Dice">
     for place, face in hunt.now.dice key place {
-      is_held = session.held?.face == face
+      is_held = shown.held?.face == face
       <button
         class="plain"
         aria-label="Die {place + 1}: {face}"
@@ -113,11 +114,11 @@ view PlayerButtons(hunt: Hunt) {
     id="roll"
     class="primary"
     class.risky={not hunt.now.is_safe()}
-    disabled={session.held is none}
+    disabled={shown.held is none}
     on.click={session.roll()}
   >
     <Icon name={icons.dices}/>
-    match session.held {
+    match shown.held {
       none => "Roll the others"
       some(wave) if hunt.now.is_safe() => "Roll the other {dice_count - wave.size}"
       some(wave) => "Risk the other {dice_count - wave.size}"
