@@ -1,5 +1,6 @@
 import widgets/dialog
 import widgets/toasts
+import ./controls
 import ./keys
 import ./rules/game { Game, hunts_per_half }
 import ./saving { Saved }
@@ -22,11 +23,11 @@ with Lettering = CanvasLettering {}
 claim before session.save(given_up) { given_up is none or dialog.confirm returned true }
 
 // Nor does one give up the game on the table, saved or not.
-claim before session.leave_for(next) {
+claim before controls.leave_for(next) {
   not Saved.of(session.game).would_lose_progress_to(next) or dialog.confirm returned true
 }
 
-claim never uses session.open except [session.leave_for, session.follow_other_tab]
+claim never uses session.open except [controls.leave_for, session.follow_other_tab]
 
 // Nor does following another tab, if that tab can't have asked about this game.
 claim before session.open(next) {

@@ -1,5 +1,6 @@
 // The keyboard. A key that doesn't apply just now does nothing.
 import widgets/shortcuts { Command }
+import ./controls
 import ./playback
 import ./rules/dice { Face, faces }
 import ./session
@@ -27,11 +28,11 @@ pub fn hear(event: KeyEvent) {
 
   chosen = @listener.press(event, commands) else return
   match chosen {
-    :pick(face) => session.pick(face)
-    :roll => session.roll()
-    :send => if session.is_players_turn { session.press(:choose(:send)) }
+    :pick(face) => controls.pick(face)
+    :roll => controls.roll()
+    :send => if session.is_players_turn { controls.press(:choose(:send)) }
     :next if session.game.phase == :watching => playback.step()
-    :next => if session.game.hunt.is_over() { session.press(:swim_on) }
+    :next => if session.game.hunt.is_over() { controls.press(:swim_on) }
     :play => playback.toggle()
   }
 }

@@ -1,4 +1,5 @@
 // Runs the calf's half at a pace that can be followed. The pace never changes what the calf does.
+import ./controls
 import ./session
 import ./sound
 
@@ -35,10 +36,10 @@ pub fn step() {
 }
 
 fn advance() {
-  session.advance_calf()
+  controls.advance_calf()
   if @is_watching { sound.announce(session.game.hunt) }
 }
 
 pub fn skip_to_end() {
-  while session.game.phase == :watching { session.advance_calf() }
+  while session.game.phase == :watching { controls.advance_calf() }
 }

@@ -1,4 +1,5 @@
 import icons { Icon }
+import ../controls
 import ../playback
 import ../session
 import ../sound
@@ -15,7 +16,7 @@ pub view Header() {
 
   fn go_back() {
     playback.pause()
-    session.go_back_to_saved_game()
+    controls.go_back_to_saved_game()
   }
 
   <header>

@@ -2,10 +2,10 @@
 import widgets/dialog
 import ../calf/habit { Habit }
 import ../calf/tree { Answer, Branch, Tree, lessons_along }
+import ../controls
 import ../playback
 import ../rules/game { Game, Hunter }
 import ../rules/hunt { Move }
-import ../session
 import ./die { Die }
 import ./words
 
@@ -20,7 +20,7 @@ pub fn open(take chosen: Subject) {
 
 fn teach_again(index: Int) {
   @subject = none
-  session.teach_again(index)
+  controls.teach_again(index)
 }
 
 pub view Review(game: Game) {

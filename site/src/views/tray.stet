@@ -1,5 +1,6 @@
 // The dice, the rolls that are left, and the buttons that move a hunt along.
 import icons { Icon }
+import ../controls
 import ../playback
 import ../rules/dice { dice_count }
 import ../rules/game { hunts_per_half }
@@ -52,7 +53,7 @@ view DiceRow(hunt: Hunt) {
         aria-label="Die {place + 1}: {face}"
         aria-pressed={is_held}
         disabled={not session.is_players_turn}
-        on.click={session.pick(face)}
+        on.click={controls.pick(face)}
       >
         // A new key makes the die tumble.
         <span key={(session.game.hunt_number(), times_rerolled(hunt, place))}>
@@ -100,7 +101,7 @@ view Rolls(hunt: Hunt) {
 
 view PlayerButtons(hunt: Hunt) {
   if hunt.is_over() {
-    <button class="primary" id="swim-on" autofocus on.click={session.press(:swim_on)}>
+    <button class="primary" id="swim-on" autofocus on.click={controls.press(:swim_on)}>
       if session.game.hunt_number() < hunts_per_half {
         "Next floe"
       } else {
@@ -115,7 +116,7 @@ view PlayerButtons(hunt: Hunt) {
     class="primary"
     class.risky={not hunt.now.is_safe()}
     disabled={shown.held is none}
-    on.click={session.roll()}
+    on.click={controls.roll()}
   >
     <Icon name={icons.dices}/>
     match shown.held {
@@ -127,7 +128,7 @@ view PlayerButtons(hunt: Hunt) {
   <button
     id="send"
     class.catches={hunt.now.fish_in_reach() > 0}
-    on.click={session.press(:choose(:send))}
+    on.click={controls.press(:choose(:send))}
   >
     <Icon name={icons.fish}/>
     "Send {words.offer(hunt.now)}"

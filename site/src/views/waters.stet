@@ -1,9 +1,9 @@
 // The dialog that starts a new game, in a water of the player's choice.
 import widgets/dialog
 import ../best
+import ../controls
 import ../playback
 import ../rules/water { Water }
-import ../session
 import ./words
 
 var is_open = false
@@ -15,7 +15,7 @@ pub fn offer() {
 
 fn start_in(water: Water) {
   @is_open = false
-  session.start_over(water)
+  controls.start_over(water)
 }
 
 pub view Waters() {
