@@ -42,7 +42,7 @@ test "going back to the saved game asks before it drops a try, but not a game wi
   expect place(tab) == sea_3_sent and tab.count(css("dialog")) == 0
 }
 
-test "backing out of that changes nothing, though a calf that was hunting stays paused" {
+test "backing out of Go back to it changes nothing, though a calf that was hunting stays paused" {
   tab = open_game(misled_in_hunt_7())
   save_elsewhere(tab, one_wave_sent(3))
   (screen, stored) = (tab.screen(), saved_text(tab))
@@ -53,7 +53,7 @@ test "backing out of that changes nothing, though a calf that was hunting stays 
   expect tab.screen() == screen and saved_text(tab) == stored
 }
 
-test "going back asks nothing about a finished game" {
+test "going back to the saved game asks nothing if the one on the table is finished" {
   tab = open_game(played_out(misled_in_hunt_7()))
   save_elsewhere(tab, one_wave_sent(3))
   push(tab, "Go back to it")
@@ -96,7 +96,7 @@ test "a yes to teach again starts the try in both tabs, however far the calf got
   expect crossing_best(second) == if is_skipped { "Your best: 90" } else { "" }
 }
 
-test "the look back that offers it stays open while that calf hunts" {
+test "a look back stays open while the calf hunts in another tab" {
   set_time_limit(120s)
   (_, second) = open_hunting_pair()
   look_back(second, 7)

@@ -24,7 +24,7 @@ test "each ledge shows its height, and thin ice how many alike tip it"
   expect words_on_first_floe(3) == ["22", "14", "9", "thin ice: 4 alike tip it", "12"]
 }
 
-test "thick ice takes one more" with test_tabs, Lettering = NoLettering {} {
+test "thick ice says that five alike tip it" with test_tabs, Lettering = NoLettering {} {
   expect words_on_first_floe(26) == ["20", "14", "7", "thick ice: 5 alike tip it", "18"]
 }
 
@@ -47,7 +47,7 @@ test "a wave that's too tall says so, and then that it broke"
   expect not Lettering.fill.calls.any(call => call.args.text == "Too low")
 }
 
-test "those words are painted on their ledges and on the ice, and nothing covers them"
+test "the ledges' heights and the ice's label are painted in their places, and nothing covers them"
     with test_tabs {
   tab = open_sea(3)
   wait(2s)

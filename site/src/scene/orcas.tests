@@ -30,7 +30,7 @@ test "the whole pod stays in view at 1366 by 768, as a wave goes and once it has
   expect orca_spots(tab, 45.0) > 10
 }
 
-test "so does the calf, all the way round its leap on the final screen" {
+test "the calf stays in view at 1366 by 768, all the way round its leap on the final screen" {
   set_time_limit(120s)
   tab = open_game(played_out(taught_carefully(3)))
   fit_to_laptop(tab, each(false, true))

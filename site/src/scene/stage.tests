@@ -29,7 +29,7 @@ test "a wave that's too tall stands until it's sent, and then falls at the reef"
   expect wave_start < broken.crest_x() < reef_x and broken.wave_height < 0.01
 }
 
-test "a lower wave goes over the reef" {
+test "a wave that isn't too tall goes over the reef" {
   motion = settled(Stage { ..building, floe: reef_floe, outcome: :sent(fives) })
   expect motion.crest_x() > width and motion.since_break() == 0.0
 }

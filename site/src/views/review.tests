@@ -124,14 +124,14 @@ test "the hunt that has just ended can be taught again, and the keys then play i
   expect dice(tab) == "5 1 1 5 6 5"
 }
 
-test "nothing is asked if the game has no lesson to lose" {
+test "teaching again asks nothing if the game has no lesson to lose" {
   tab = open_sea(1064)
   if each(false, true) { push(tab, "Next floe") }
   teach_again_from(tab, 1)
   expect tab.count(css("dialog")) == 0 and text_of(tab, "#caption") == "Your hunt 1 of 10"
 }
 
-test "a calf that was hunting waits for its cue in the new try" {
+test "a calf that was hunting waits for its cue in a new try" {
   tab = open_game(taught_carefully(3))
   tab.click("Let the calf hunt")
   wait(3s)
@@ -142,7 +142,7 @@ test "a calf that was hunting waits for its cue in the new try" {
   expect dice(tab) == "2 6 2 2 1 4" and tab.is_visible("Let the calf hunt")
 }
 
-test "the second half of a double click picks nothing, and teaches nothing" {
+test "a double click on Teach again from here picks nothing, and teaches nothing" {
   tab = open_game(played_out(misled_in_hunt_7()))
   look_back(tab, 7)
   tab.click(button)
@@ -150,7 +150,7 @@ test "the second half of a double click picks nothing, and teaches nothing" {
   expect_hunt_7_again(tab)
 }
 
-test "another tab in the same game follows the new try, and plays on in it" {
+test "another tab in the same game follows a new try, and plays on in it" {
   set_time_limit(120s)
   (first, second) = (open_game(played_out(misled_in_hunt_7())), open_water(9, :crossing))
   look_back(second, 9)
@@ -183,7 +183,7 @@ test "a new try doesn't save over another game that's under way, until the playe
   expect catches(tab, ".player") == "12 0 8 14 7 7 0"
 }
 
-test "a tab that missed the new try catches up, and doesn't bring the cleared hunts back" {
+test "a tab that missed a new try catches up, and doesn't bring the cleared hunts back" {
   game = misled_in_hunt_7()
   (steps, key) = each((game.steps, "n"), (game.steps[..game.steps.size - 4], "s"))
   tab = open_game(replay(9, :crossing, steps))
@@ -244,7 +244,7 @@ test "on a phone, a new try starts with the floe, the dice and their buttons in 
   expect_hunt_in_view(tab, 664.0)
 }
 
-test "so does any game that's started from further down the page, in any window that has room" {
+test "any game that's started from further down the page starts in view, if the window has room" {
   set_time_limit(240s)
   (width, height) = each((320, 480), (800, 640), (1280, 600))
   start = each("try", "try after a yes", "new calf")
@@ -265,7 +265,7 @@ test "so does any game that's started from further down the page, in any window 
   expect_hunt_in_view(tab, F64(height))
 }
 
-test "closing the look back or backing out doesn't scroll" {
+test "closing a look back, or backing out of teaching again, doesn't scroll" {
   tab = open_game(misled_in_hunt_7())
   tab.resize(390, 664)
   scroll_to_scorecard(tab)

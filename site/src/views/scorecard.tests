@@ -114,7 +114,7 @@ test "a look back names a glacier or a reef" {
   }
 }
 
-test "it names one even if the hunt had no choice in it, and neither in the Open Sea" {
+test "a look back names a glacier even if the hunt had no choice, and no twist in the Open Sea" {
   (water, twist) =
     each((Water.glacier, "At a glacier, whose ice never tips."), (Water.open_sea, ""))
   tab = open_water(1064, water)

@@ -27,7 +27,7 @@ test "once the wave is sent, no roll is left or outlined until the next floe" {
   expect tab.count(css(".rolls .used")) == 0
 }
 
-test "nor is a roll offered after a collapse, the last roll, six alike or the calf's wave" {
+test "no roll is offered after a collapse, the last roll, six alike or the calf's wave" {
   game = each(
     replay(3, :open_sea, [:choose(:keep(5)), :choose(:keep(5))]),
     replay(3, :open_sea, [:choose(:keep(5)), :choose(:keep(6)), :choose(:keep(6))]),
@@ -52,7 +52,7 @@ test "picking a lesser set says that sending takes the best wave, and it does" {
   expect text_of(tab, "#news") == "A wave of 12 washes off 2 of 11 fish."
 }
 
-test "that's said just when the picked set isn't the one that Send names" {
+test "the note on the best wave shows just when the picked set isn't the one that Send names" {
   tab = open_sea(3)
   expect not tab.has_text(css("#news"), best_wave_note)
   for face in [2, 4, 5, 6] {
@@ -66,7 +66,7 @@ test "that's said just when the picked set isn't the one that Send names" {
     and not tab.has_text(css("#news"), best_wave_note)
 }
 
-test "it isn't said of the calf's pick, since there's no Send to press" {
+test "the calf's pick gets no note on the best wave, since there's no Send to press" {
   game = taught_never_to_send(3)
   expect game.tree.map(tree => tree.decide(game.hunt.now).choice)
     != Choice.keep(game.hunt.now.best_wave().face)
@@ -96,7 +96,7 @@ test "a hunt's ending tells a broken wave from a low one" {
   expect text_of(tab, "#news") == "A wave of 6 is too low to reach any fish."
 }
 
-test "the page warns that one more match would break, and then that the set is too tall" {
+test "at a reef, the page warns that one more match would break, and then that the set is too tall" {
   tab = open_water(33, :reef)
   expect dice(tab) == "1 3 1 5 3 6"
   keep(tab, 6)
@@ -112,14 +112,14 @@ test "the page warns that one more match would break, and then that the set is t
   expect tab.count(css("#news b")) == 0
 }
 
-test "there's no such warning without a reef" {
+test "without a reef, the page doesn't warn that a set is too tall" {
   tab = open_water(3, each(:open_sea, :glacier, :crossing))
   keep(tab, 6)
   expect text_of(tab, "#news")
     == "Keeping three 6s: a 42% chance of another. A miss loses the whole floe."
 }
 
-test "the page warns about the calf's set too" {
+test "at a reef, the page warns that one more match would break the calf's wave" {
   var game = taught_carefully(3, water: :reef)
   while game.hunt_number() < 2 { expect game.apply(:let_calf_choose) or game.apply(:swim_on) }
   expect text_of(open_game(game), "#news")
@@ -140,7 +140,7 @@ test "at 1366 by 768 the buttons stay put and the scorecard shows whole, whateve
   }
 }
 
-test "nor does a tall tree move them, or the notice that the game isn't saved" {
+test "at 1366 by 768 the buttons stay put with a tall tree, or the notice that a game isn't saved" {
   set_time_limit(120s)
   tab = open_sea(3)
   tab.resize(1366, 768)

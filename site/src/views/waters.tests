@@ -35,7 +35,7 @@ test "choosing a water starts a random sea there, which outlasts a reload" {
   expect text_of(tab, "#water, .sea") == "The {water.title} | {sea}"
 }
 
-test "Teach a new calf offers the waters too, and backing out leaves the report" {
+test "Teach a new calf offers the waters, and backing out leaves the report" {
   tab = open_game(played_out(taught_to_send(1, :reef)))
   wait(1s)
   tab.click("Teach a new calf")
@@ -47,7 +47,7 @@ test "Teach a new calf offers the waters too, and backing out leaves the report"
   expect text_of(tab, "#water, #caption") == "The Glacier | Your hunt 1 of 10"
 }
 
-test "an old best belongs to the Open Sea, and backing out changes nothing" {
+test "an old best belongs to the Open Sea, and backing out of New game changes nothing" {
   save_without_a_water = `{"sea":3,"steps":[{"choose":{"keep":6}}]}`
   tab = open_blank_tab()
   tab.store(:local, "game", save_without_a_water)
