@@ -126,11 +126,6 @@ pub fn expect_hunt_7_again(tab: BrowserTab) {
   expect text_of(tab, "#speech") == "Here I'd keep one 6."
 }
 
-pub fn bottom_of(tab: BrowserTab, selector: Str) -> F64 {
-  box = tab.bounding_box(css(selector))
-  box.y + box.height
-}
-
 // The color at a point of the drawing, which is 800 by 420. `color_at` spreads all of it over the
 // canvas's box, even when the window crops it.
 pub fn paint_at(tab: BrowserTab, x: F64, y: F64) -> (Int, Int, Int) {

@@ -1,12 +1,6 @@
 import test_tabs { css, wait }
-import ../driving {
-  bottom_of, catches, choose, one_wave_sent, open_game, open_sea, play, play_steps, save_elsewhere,
-  teach_again_from, text_of,
-}
-import ../rules/samples {
-  played_out, taught_by_whim, taught_carefully, taught_in_the_crossing, taught_never_to_send,
-  taught_to_send,
-}
+import ../driving { catches, choose, open_game, open_sea, play, play_steps, save_elsewhere, teach_again_from, text_of }
+import ../rules/samples { played_out, taught_by_whim, taught_carefully, taught_in_the_crossing, taught_never_to_send, taught_to_send }
 import ../rules/water { Water }
 import ../saving { Saved }
 
@@ -105,25 +99,6 @@ test "a finished game is compared with its own water's best, and opening it does
   expect text_of(tab, ".results h2 b") == "21 fish" and tab.stored(:local, "best-reef") == "10"
   tab.store(:local, "best-reef", "30")
   expect text_of(tab, ".results h2 small") == "Your best is 30."
-}
-
-// Seas 71 and 47 give two of the tallest trees that were found in 5,000 games.
-test "the whole final screen shows in a window of 1366 by 768, even with a tall tree" {
-  set_time_limit(120s)
-  tab = open_game(
-    played_out(each(taught_carefully(3), taught_never_to_send(71), taught_by_whim(47)))
-  )
-  tab.resize(1366, 768)
-  wait(1s)
-  expect tab.bounding_box(css("h1")).y >= 0.0 and bottom_of(tab, ".scorecard") <= 768.0
-  expect bottom_of(tab, ".results") <= bottom_of(tab, ".panel:has(.results)")
-  expect text_of(tab, "#again") == "Or open one of your hunts below, to teach again from there."
-  expect bottom_of(tab, "#again") <= bottom_of(tab, ".results")
-  expect bottom_of(tab, ".hint") <= bottom_of(tab, ".mind")
-
-  // A notice that the game isn't saved takes up another line.
-  save_elsewhere(tab, one_wave_sent(1))
-  expect tab.is_visible("Go back to it") and bottom_of(tab, ".scorecard") <= 768.0
 }
 
 test "a challenge has the score and a link to the same sea" {

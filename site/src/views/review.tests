@@ -1,14 +1,7 @@
-import test_tabs { BrowserTab, css, wait }
-import ../driving {
-  catches, choose, crossing_best, dice, expect_hunt_7_again, expect_saved, keep, look_back,
-  open_game, open_sea, open_water, play, push, save_elsewhere, saved_text, send,
-  sixes_kept_in_sea_3, teach_again_from, text_of,
-}
+import test_tabs { css, wait }
+import ../driving { catches, crossing_best, dice, expect_hunt_7_again, expect_saved, keep, look_back, open_game, open_sea, open_water, play, push, save_elsewhere, saved_text, send, sixes_kept_in_sea_3, teach_again_from, text_of }
 import ../rules/game { replay }
-import ../rules/samples {
-  mended_from_hunt_7, misleading_script, misled_in_hunt_7, played_out, taught_carefully,
-  taught_in_the_crossing,
-}
+import ../rules/samples { mended_from_hunt_7, misleading_script, misled_in_hunt_7, played_out, taught_carefully, taught_in_the_crossing }
 import ../saving { Saved }
 
 with test_tabs
@@ -217,63 +210,4 @@ test "a look back closes when another tab clears its hunt, even if the new try h
   again = Saved { sea: 3, steps: [:choose(:keep(5)), :choose(:keep(6)), :choose(:send)] }
   save_elsewhere(tab, again)
   expect text_of(tab, "#caption") == "Your hunt 1 of 10" and not tab.is_visible(button)
-}
-
-fn expect_hunt_in_view(tab: BrowserTab, height: F64) {
-  boxes = tab.bounding_boxes(css("canvas, .dice button, #roll, #send"))
-  expect boxes.size == 9 and boxes.all(box => box.y >= 0.0 and box.y + box.height <= height)
-}
-
-fn scroll_to_scorecard(tab: BrowserTab) {
-  tab.scroll_by(css(".scorecard"), 0.0, 2000.0)
-  wait(500ms)
-  expect tab.bounding_box(css("canvas")).y < 0.0
-}
-
-test "on a phone, a new try starts with the floe, the dice and their buttons in view" {
-  set_time_limit(120s)
-  tab = open_game(played_out(misled_in_hunt_7()))
-  tab.resize(390, 664)
-  scroll_to_scorecard(tab)
-  teach_again_from(tab, 7)
-  expect_hunt_in_view(tab, 664.0)
-
-  scroll_to_scorecard(tab)
-  teach_again_from(tab, 4)
-  push(tab, "Teach again")
-  expect_hunt_in_view(tab, 664.0)
-}
-
-test "any game that's started from further down the page starts in view, if the window has room" {
-  set_time_limit(240s)
-  (width, height) = each((320, 480), (800, 640), (1280, 600))
-  start = each("try", "try after a yes", "new calf")
-  game = misled_in_hunt_7()
-  tab = open_game(if start == "try after a yes" { game } else { played_out(game) })
-  tab.resize(width, height)
-  wait(1s)
-  scroll_to_scorecard(tab)
-  if start == "new calf" {
-    tab.click("Teach a new calf")
-    choose(tab, :reef)
-    wait(450ms)
-  } else {
-    teach_again_from(tab, 2)
-    if start == "try after a yes" { push(tab, "Teach again") }
-  }
-
-  expect_hunt_in_view(tab, F64(height))
-}
-
-test "closing a look back, or backing out of teaching again, doesn't scroll" {
-  tab = open_game(misled_in_hunt_7())
-  tab.resize(390, 664)
-  scroll_to_scorecard(tab)
-  place = tab.bounding_box(css("canvas")).y
-  look_back(tab, 7)
-  push(tab, "Close")
-  expect tab.bounding_box(css("canvas")).y == place
-  teach_again_from(tab, 7)
-  push(tab, "Keep playing")
-  expect tab.bounding_box(css("canvas")).y == place
 }

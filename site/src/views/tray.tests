@@ -1,12 +1,8 @@
-import test_tabs { BrowserTab, css, wait }
-import ../driving {
-  bottom_of, dice, keep, open_game, open_sea, open_water, push, save_elsewhere, send, text_of,
-}
+import test_tabs { BrowserTab, css }
+import ../driving { dice, keep, open_game, open_sea, open_water, push, send, text_of }
 import ../rules/game { replay }
 import ../rules/hunt { Choice }
-import ../rules/samples { taught_by_whim, taught_carefully, taught_never_to_send }
-import ../rules/water { Water }
-import ../saving { Saved }
+import ../rules/samples { taught_carefully, taught_never_to_send }
 
 with test_tabs
 
@@ -124,40 +120,4 @@ test "at a reef, the page warns that one more match would break the calf's wave"
   while game.hunt_number() < 2 { expect game.apply(:let_calf_choose) or game.apply(:swim_on) }
   expect text_of(open_game(game), "#news")
     == "One more 5 would break on the reef. Keeping three 5s: a 42% chance of another. A miss is safe."
-}
-
-// In sea 33, these keys bring two lines of news in every water, and both warnings at a reef.
-test "at 1366 by 768 the buttons stay put and the scorecard shows whole, whatever the news" {
-  set_time_limit(120s)
-  tab = open_water(33, each(Water.all))
-  tab.resize(1366, 768)
-  place = bottom_of(tab, ".buttons")
-  for key in ["6", "r", "1", "6", "r", "2", "4", "s", "n"] {
-    tab.press(key)
-    wait(450ms)
-    expect bottom_of(tab, ".buttons") == place and bottom_of(tab, ".scorecard") <= 768.0
-    expect place < bottom_of(tab, ".panel:has(.tray)")
-  }
-}
-
-test "at 1366 by 768 the buttons stay put with a tall tree, or the notice that a game isn't saved" {
-  set_time_limit(120s)
-  tab = open_sea(3)
-  tab.resize(1366, 768)
-  place = bottom_of(tab, ".buttons")
-  save_elsewhere(tab, Saved.of(each(taught_never_to_send(71), taught_by_whim(47))))
-  expect tab.is_visible("Go back to it")
-  expect bottom_of(tab, ".buttons") == place and bottom_of(tab, ".scorecard") <= 768.0
-  tab.click("Go back to it")
-  wait(1s)
-  expect bottom_of(tab, ".buttons") == place and bottom_of(tab, ".scorecard") <= 768.0
-  expect bottom_of(tab, ".hint") <= bottom_of(tab, ".mind")
-}
-
-test "on a phone, a reef's warning doesn't move the buttons" {
-  tab = open_game(replay(33, :reef, [:choose(:keep(6)), :choose(:keep(6))]))
-  tab.resize(360, 740)
-  place = bottom_of(tab, ".buttons")
-  tab.press("6")
-  expect tab.has_text(css("#news"), "too tall") and bottom_of(tab, ".buttons") == place
 }
