@@ -2,7 +2,7 @@
 import json
 import test_tabs { BrowserTab, css, open_blank_tab, open_tab, wait }
 import ./rules/game { Game, Step }
-import ./rules/samples { steps_in }
+import ./rules/samples { misled_in_hunt_7, played_out, steps_in }
 import ./rules/sea { Sea }
 import ./rules/water { Water }
 import ./saving { Saved }
@@ -132,4 +132,26 @@ pub fn paint_at(tab: BrowserTab, x: F64, y: F64) -> (Int, Int, Int) {
   box = tab.bounding_box(css("canvas"))
   color = tab.color_at(css("canvas"), x * box.width / 800.0, y * box.height / 420.0)
   (color.r, color.g, color.b)
+}
+
+// Which game the page shows, and how far it has got.
+pub fn whereabouts(tab: BrowserTab) -> Text { text_of(tab, "#water, .sea, #caption, #score b") }
+
+// Opens a new try that isn't saved, since another tab's game holds the save: sea 3, with one wave
+// sent.
+pub fn open_unsaved_try() -> BrowserTab {
+  tab = open_game(played_out(misled_in_hunt_7()))
+  other = open_sea(3)
+  send(other)
+  other.close()
+  teach_again_from(tab, 7)
+  expect tab.has_text(css("#other-game"), "isn't saved")
+  tab
+}
+
+// Two tabs in one game, whose calf is hunting in the first.
+pub fn open_hunting_pair() -> (BrowserTab, BrowserTab) {
+  (first, second) = (open_game(misled_in_hunt_7()), open_water(9, :crossing))
+  first.click("Let the calf hunt")
+  (first, second)
 }

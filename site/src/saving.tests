@@ -1,8 +1,8 @@
 import test_tabs { BrowserTab, css, open_blank_tab, wait }
 import ./calf/tree { Tree }
 import ./driving {
-  dice, expect_saved, keep, new_game, one_wave_sent, open_game, open_save, open_sea, open_water,
-  push, save_elsewhere, saved_text, send, sixes_kept_in_sea_3, text_of,
+  dice, expect_saved, keep, new_game, one_wave_sent, open_game, open_save, open_sea, push,
+  save_elsewhere, saved_text, send, sixes_kept_in_sea_3, text_of,
 }
 import ./rules/samples { played_out, taught_carefully }
 import ./rules/sea { hunt_in }
@@ -42,15 +42,6 @@ test "a move in a linked sea doesn't lose the saved game without asking" {
   tab.visit("/?sea=1")
   send(tab)
   tab.visit("/")
-  expect dice(tab) == "6 1 6 1 6 5"
-}
-
-test "a calf that's left playing doesn't save over another tab's game" {
-  tab = open_game(taught_carefully(1))
-  tab.click("Let the calf hunt")
-  save_elsewhere(tab, sixes_kept_in_sea_3)
-  wait(3s)
-  tab.reload()
   expect dice(tab) == "6 1 6 1 6 5"
 }
 
@@ -137,16 +128,6 @@ test "the saved game's calf waits for its cue, even if the one that's left was p
   expect dice(tab) == "2 6 2 2 1 4"
 }
 
-test "a tab that missed some moves in its own sea catches up, and doesn't undo them" {
-  tab = open_sea(3)
-  ahead = Saved { sea: 3, steps: [:choose(:keep(6)), :choose(:send), :swim_on] }
-  save_elsewhere(tab, ahead, is_heard: false)
-  send(tab)
-  expect_saved(tab, ahead)
-  expect text_of(tab, "#caption") == "Your hunt 2 of 10"
-  expect text_of(tab, "#speech") == "Here I'd keep two 6s."
-}
-
 test "a finished game makes room without a question" {
   tab = open_game(played_out(taught_carefully(3)))
   tab.visit("/?sea=1")
@@ -158,24 +139,6 @@ test "a saved choice that couldn't have been made is no lesson" {
   text = each(`{"sea":3,"steps":[{"choose":{"keep":1}},"swim_on"]}`, "krill")
   tab = open_save(text, address: "/?sea=3")
   expect dice(tab) == "6 2 6 5 4 5" and tab.count(css(".node")) == 0
-}
-
-test "two tabs in one sea play one game" {
-  (first, second) = (open_sea(3), open_sea(3))
-  second.click("Die 2: 2")
-  keep(first, 6)
-  expect dice(second) == "6 1 6 1 6 5" and second.is_disabled("Roll the others")
-  send(second)
-  expect text_of(first, "#news") == "A wave of 18 washes off 6 of 11 fish."
-}
-
-test "two tabs that run the calf at the same time end with the score that one would" {
-  set_time_limit(480s)
-  tabs = [open_game(taught_carefully(3)), open_sea(3)]
-  for tab in tabs { tab.click("Fast") }
-  for tab in tabs { tab.click("Let the calf hunt") }
-  wait(35s)
-  for tab in tabs { expect text_of(tab, ".results h2 b") == "91 fish" }
 }
 
 test "the game goes on when nothing can be saved" {
@@ -377,33 +340,6 @@ test "sea 99999 is the last, so a link to the next opens the saved game in its o
   expect text_of(tab, "#score") == "12 fish in all"
   tab.visit("/?sea=100000&water=reef")
   expect text_of(tab, "#water, .sea, #score") == "The Open Sea | Sea 99999 | 12 fish in all"
-}
-
-test "the same sea in another water is another game, in another tab too" {
-  set_time_limit(120s)
-  first = open_water(3, :reef)
-  keep(first, 6)
-  second = open_sea(3)
-  expect dice(second) == "6 2 6 5 4 5"
-  expect second.has_text(
-    css("#other-game"),
-    "isn't saved, because you have one under way in sea 3 in the Reef.",
-  )
-  keep(first, 1)
-  expect dice(second) == "6 2 6 5 4 5" and text_of(second, "#water") == "The Open Sea"
-
-  keep(second, 6)
-  expect second.is_visible("Replace your saved game?")
-  second.click("Keep it")
-  second.visit("/")
-  expect text_of(second, "#water") == "The Reef" and dice(second) == "4 1 4 1 6 6"
-  expect dice(first) == "4 1 4 1 6 6"
-}
-
-test "two tabs in one sea and one water play one game" {
-  (first, second) = (open_water(3, :reef), open_water(3, :reef))
-  keep(first, 6)
-  expect second.is_visible("Send three 6s for 0 fish") and text_of(second, "#water") == "The Reef"
 }
 
 test "going back to the saved game goes back to its water" {

@@ -1,26 +1,13 @@
 // What a yes gives up, with one tab or two.
 import test_tabs { BrowserTab, css, wait }
 import ./driving {
-  crossing_best, dice, expect_hunt_7_again, expect_saved, keep, look_back, new_game, one_wave_sent,
-  open_game, open_link, open_sea, open_water, push, save_elsewhere, saved_text, send,
-  teach_again_from, text_of,
+  crossing_best, dice, expect_hunt_7_again, expect_saved, keep, new_game, one_wave_sent, open_game,
+  open_hunting_pair, open_sea, open_unsaved_try, open_water, push, save_elsewhere, saved_text, send,
+  teach_again_from, text_of, whereabouts,
 }
 import ./rules/samples { misled_in_hunt_7, played_out }
 
 with test_tabs
-
-// Another tab's game holds the save: sea 3, with one wave sent.
-fn open_unsaved_try() -> BrowserTab {
-  tab = open_game(played_out(misled_in_hunt_7()))
-  other = open_sea(3)
-  send(other)
-  other.close()
-  teach_again_from(tab, 7)
-  expect tab.has_text(css("#other-game"), "isn't saved")
-  tab
-}
-
-fn place(tab: BrowserTab) -> Text { text_of(tab, "#water, .sea, #caption, #score b") }
 
 const sea_3_sent = "The Open Sea | Sea 3 | Your hunt 1 of 10 | 2"
 
@@ -30,16 +17,16 @@ test "going back to the saved game asks before it drops a try, but not a game wi
   push(tab, "Go back to it")
   expect tab.is_visible("Leave this game?")
   push(tab, "Keep playing")
-  expect place(tab) == "The Crossing | Sea 9 | Your hunt 7 of 10 | 48"
+  expect whereabouts(tab) == "The Crossing | Sea 9 | Your hunt 7 of 10 | 48"
   expect dice(tab) == "4 1 1 2 3 6"
 
   push(tab, "Go back to it")
   push(tab, "Leave it")
-  expect place(tab) == sea_3_sent
+  expect whereabouts(tab) == sea_3_sent
 
   tab.visit("/?sea=9&water=reef")
   push(tab, "Go back to it")
-  expect place(tab) == sea_3_sent and tab.count(css("dialog")) == 0
+  expect whereabouts(tab) == sea_3_sent and tab.count(css("dialog")) == 0
 }
 
 test "backing out of Go back to it changes nothing, though a calf that was hunting stays paused" {
@@ -57,7 +44,7 @@ test "going back to the saved game asks nothing if the one on the table is finis
   tab = open_game(played_out(misled_in_hunt_7()))
   save_elsewhere(tab, one_wave_sent(3))
   push(tab, "Go back to it")
-  expect place(tab) == sea_3_sent and tab.count(css("dialog")) == 0
+  expect whereabouts(tab) == sea_3_sent and tab.count(css("dialog")) == 0
 }
 
 test "a yes to teach an unsaved try again leaves the saved game alone" {
@@ -65,16 +52,9 @@ test "a yes to teach an unsaved try again leaves the saved game alone" {
   tab = open_unsaved_try()
   teach_again_from(tab, 4)
   push(tab, "Teach again")
-  expect place(tab) == "The Crossing | Sea 9 | Your hunt 4 of 10 | 20"
+  expect whereabouts(tab) == "The Crossing | Sea 9 | Your hunt 4 of 10 | 20"
   expect dice(tab) == "1 6 4 3 2 2" and tab.has_text(css("#other-game"), "isn't saved")
   expect saved_text(tab) == `{"sea":3,"water":"open_sea","steps":[{"choose":"send"}]}`
-}
-
-// Two tabs in one game, whose calf is hunting in the first.
-fn open_hunting_pair() -> (BrowserTab, BrowserTab) {
-  (first, second) = (open_game(misled_in_hunt_7()), open_water(9, :crossing))
-  first.click("Let the calf hunt")
-  (first, second)
 }
 
 test "a yes to teach again starts the try in both tabs, however far the calf got meanwhile" {
@@ -96,14 +76,6 @@ test "a yes to teach again starts the try in both tabs, however far the calf got
   expect crossing_best(second) == if is_skipped { "Your best: 90" } else { "" }
 }
 
-test "a look back stays open while the calf hunts in another tab" {
-  set_time_limit(120s)
-  (_, second) = open_hunting_pair()
-  look_back(second, 7)
-  wait(3s)
-  expect second.is_visible("Teach again from here")
-}
-
 const lapse = "Nothing happened, because the game changed in another tab."
 
 test "a yes lapses if another tab made a choice meanwhile, and the page says why" {
@@ -114,32 +86,11 @@ test "a yes lapses if another tab made a choice meanwhile, and the page says why
   keep(first, 6)
   push(second, "Teach again")
   for tab in [first, second] {
-    expect place(tab) == "The Crossing | Sea 9 | Your hunt 9 of 10 | 50"
+    expect whereabouts(tab) == "The Crossing | Sea 9 | Your hunt 9 of 10 | 50"
     expect dice(tab) == "6 4 6 4 3 6"
   }
 
   expect second.is_visible(lapse) and not first.is_visible(lapse)
-}
-
-test "a new game stays saved while the old one's calf hunts on, and that tab says it isn't saved" {
-  set_time_limit(240s)
-  (first, second) = open_hunting_pair()
-  new_game(second, :reef)
-  wait(each(0s, 9s))
-  push(second, "Start over")
-  fresh = place(second)
-  expect fresh.starts_with("The Reef") and fresh.ends_with("Your hunt 1 of 10 | 0")
-  wait(5s)
-  for is_skipped in [false, true] {
-    if is_skipped { first.click("Skip to end") }
-    expect first.has_text(css("#other-game"), "This game isn't saved")
-    expect second.count(css("#other-game")) == 0
-    second.reload()
-    expect place(second) == fresh
-  }
-
-  push(first, "Go back to it")
-  expect place(first) == fresh
 }
 
 type Question = teach_again | start_over | replace_it | go_back
@@ -186,7 +137,7 @@ test "no yes is undone by the steps that another tab's calf takes, heard or not"
   )
   save_elsewhere(tab, Saved { ..Saved.of(taught), steps: steps[..taken] }, is_heard: is_heard)
   push(tab, yes)
-  shown = place(tab)
+  shown = whereabouts(tab)
   match question {
     :teach_again => expect_hunt_7_again(tab)
     :start_over => expect shown.starts_with("The Reef")
@@ -196,7 +147,7 @@ test "no yes is undone by the steps that another tab's calf takes, heard or not"
 
   expect tab.count(css("#other-game")) == 0 and not tab.is_visible(lapse)
   tab.visit("/")
-  expect place(tab) == shown
+  expect whereabouts(tab) == shown
 }
 
 test "a yes never gives up a new try or a choice that another tab made meanwhile" {
@@ -223,21 +174,6 @@ test "a yes gives up a game whose last choices couldn't be saved" {
   push(tab, "Start over")
   tab.reload()
   expect text_of(tab, "#water") == "The Reef"
-}
-
-test "a move in another tab in the same sea doesn't drop a try that was never saved" {
-  set_time_limit(120s)
-  tab = open_unsaved_try()
-  other = open_water(9, :crossing)
-  send(other)
-  push(other, "Replace it")
-  expect place(tab) == "The Crossing | Sea 9 | Your hunt 7 of 10 | 48"
-  expect tab.has_text(css("#other-game"), "isn't saved")
-
-  push(tab, "Go back to it")
-  push(tab, "Leave it")
-  push(other, "Next floe")
-  expect place(tab) == place(other) and text_of(tab, "#caption") == "Your hunt 2 of 10"
 }
 
 fn expect_asked(tab: BrowserTab, title: Str, detail: Str, buttons: Str, is_red: Bool) {
@@ -295,46 +231,4 @@ test "each of the four questions has its own words, and a yes to go back can lap
   push(first, "Leave it")
   expect first.is_visible(lapse)
   expect dice(first) == "6 1 6 1 6 5" and dice(second) == "6 1 6 1 6 5"
-}
-
-test "a try from a finished game is saved over a newer game with no lesson, unasked" {
-  set_time_limit(240s)
-  first = open_game(misled_in_hunt_7())
-  first.click("Skip to end")
-  second = open_link("/")
-  new_game(second, :reef)
-  sea = text_of(second, ".sea").lower_ascii()
-  expect first.has_text(
-    css("#other-game"),
-    "This game isn't saved, because you have a newer one in {sea} in the Reef.",
-  )
-
-  teach_again_from(first, 7)
-  expect_hunt_7_again(first)
-  expect_saved(first, Saved.of(misled_in_hunt_7(hunts: 6)))
-  expect second.has_text(css("#other-game"), "you have one under way in sea 9 in the Crossing.")
-}
-
-test "a try that was never saved follows another tab once it would lose nothing by that" {
-  set_time_limit(240s)
-  first = open_game(misled_in_hunt_7())
-  first.click("Skip to end")
-  second = open_sea(3)
-  send(second)
-  teach_again_from(first, 2)
-  unsaved = ("The Crossing | Sea 9 | Your hunt 2 of 10 | 12", "6 3 4 4 6 6")
-  expect (place(first), dice(first)) == unsaved
-  expect first.has_text(css("#other-game"), "isn't saved")
-
-  second.visit("/?sea=9&water=crossing")
-  keep(second, 6)
-  push(second, "Replace it")
-  expect (place(first), dice(first)) == unsaved
-
-  send(second)
-  push(second, "Next floe")
-  keep(second, 3)
-  for tab in [first, second] {
-    expect text_of(tab, "#caption") == "Your hunt 2 of 10" and dice(tab) == "6 3 5 3 3 5"
-  }
 }

@@ -1,6 +1,11 @@
 import test_tabs { css, wait }
-import ../driving { catches, choose, open_game, open_sea, play, play_steps, save_elsewhere, teach_again_from, text_of }
-import ../rules/samples { played_out, taught_by_whim, taught_carefully, taught_in_the_crossing, taught_never_to_send, taught_to_send }
+import ../driving {
+  catches, choose, open_game, open_sea, play, play_steps, save_elsewhere, teach_again_from, text_of,
+}
+import ../rules/samples {
+  played_out, taught_by_whim, taught_carefully, taught_in_the_crossing, taught_never_to_send,
+  taught_to_send,
+}
 import ../rules/water { Water }
 import ../saving { Saved }
 

@@ -1,7 +1,14 @@
 import test_tabs { css, wait }
-import ../driving { catches, crossing_best, dice, expect_hunt_7_again, expect_saved, keep, look_back, open_game, open_sea, open_water, play, push, save_elsewhere, saved_text, send, sixes_kept_in_sea_3, teach_again_from, text_of }
+import ../driving {
+  catches, crossing_best, dice, expect_hunt_7_again, expect_saved, keep, look_back, open_game,
+  open_sea, open_water, play, push, save_elsewhere, saved_text, send, sixes_kept_in_sea_3,
+  teach_again_from, text_of,
+}
 import ../rules/game { replay }
-import ../rules/samples { mended_from_hunt_7, misleading_script, misled_in_hunt_7, played_out, taught_carefully, taught_in_the_crossing }
+import ../rules/samples {
+  mended_from_hunt_7, misleading_script, misled_in_hunt_7, played_out, taught_carefully,
+  taught_in_the_crossing,
+}
 import ../saving { Saved }
 
 with test_tabs
@@ -143,16 +150,6 @@ test "a double click on Teach again from here picks nothing, and teaches nothing
   expect_hunt_7_again(tab)
 }
 
-test "another tab in the same game follows a new try, and plays on in it" {
-  set_time_limit(120s)
-  (first, second) = (open_game(played_out(misled_in_hunt_7())), open_water(9, :crossing))
-  look_back(second, 9)
-  teach_again_from(first, 7)
-  expect_hunt_7_again(second)
-  send(second)
-  expect catches(first, ".player") == "12 0 8 14 7 7 0"
-}
-
 test "a yes doesn't clear a choice that another tab made while the player was being asked" {
   tab = open_game(replay(3, :open_sea, [:choose(:send), :swim_on]))
   ahead = Saved { sea: 3, steps: [:choose(:send), :swim_on, :choose(:send)] }
@@ -176,17 +173,6 @@ test "a new try doesn't save over another game that's under way, until the playe
   expect catches(tab, ".player") == "12 0 8 14 7 7 0"
 }
 
-test "a tab that missed a new try catches up, and doesn't bring the cleared hunts back" {
-  game = misled_in_hunt_7()
-  (steps, key) = each((game.steps, "n"), (game.steps[..game.steps.size - 4], "s"))
-  tab = open_game(replay(9, :crossing, steps))
-  again = Saved.of(game.taught_again_from(6))
-  save_elsewhere(tab, again, is_heard: false)
-  tab.press(key)
-  expect_saved(tab, again)
-  expect_hunt_7_again(tab)
-}
-
 test "a new try goes on when nothing can be saved" {
   tab = open_game(misled_in_hunt_7())
   tab.set_storage_full(true)
@@ -201,13 +187,4 @@ test "the help says how to teach again" {
   tab.click("How to play")
   expect text_of(tab, "#teaching-again")
     .starts_with("Open one of your hunts on the scorecard to teach again from there.")
-}
-
-test "a look back closes when another tab clears its hunt, even if the new try has as many steps" {
-  tab = open_game(replay(3, :open_sea, [:choose(:send), :swim_on, :choose(:send)]))
-  look_back(tab, 2)
-  expect tab.is_visible(button)
-  again = Saved { sea: 3, steps: [:choose(:keep(5)), :choose(:keep(6)), :choose(:send)] }
-  save_elsewhere(tab, again)
-  expect text_of(tab, "#caption") == "Your hunt 1 of 10" and not tab.is_visible(button)
 }

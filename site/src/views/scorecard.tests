@@ -91,16 +91,6 @@ test "a look back at your own hunt has what you kept, what the calf would do ins
   expect [3, 5].map(hunt => tab.count(css(".player li:nth-child({hunt}) .lost"))) == [1, 0]
 }
 
-test "a rule that's open closes when another tab teaches the calf more" {
-  set_time_limit(120s)
-  (first, second) = (open_sea(3), open_sea(3))
-  keep(first, 6)
-  first.click(css(".rule"))
-  expect first.count(css(".moves")) == 1
-  send(second)
-  expect first.count(css(".moves")) == 0
-}
-
 test "a look back names a glacier or a reef" {
   tab = open_game(taught_in_the_crossing())
   for (hunt, twist, ice) in [
