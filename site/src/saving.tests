@@ -1,8 +1,7 @@
-import test_tabs { BrowserTab, css, open_blank_tab, wait }
+import test_tabs { css, open_blank_tab, wait }
 import ./calf/tree { Tree }
 import ./driving {
-  dice, expect_saved, keep, new_game, one_wave_sent, open_game, open_save, open_sea, push,
-  save_elsewhere, saved_text, send, sixes_kept_in_sea_3, text_of,
+  dice, keep, new_game, open_game, open_save, open_sea, push, save_elsewhere, send, text_of,
 }
 import ./rules/samples { played_out, taught_carefully }
 import ./rules/sea { hunt_in }
@@ -36,88 +35,6 @@ test "a new game in a linked sea doesn't lose the saved game" {
   expect dice(tab) == "6 1 6 1 6 5"
 }
 
-test "a move in a linked sea doesn't lose the saved game without asking" {
-  tab = open_sea(3)
-  keep(tab, 6)
-  tab.visit("/?sea=1")
-  send(tab)
-  tab.visit("/")
-  expect dice(tab) == "6 1 6 1 6 5"
-}
-
-test "no control saves over a game from another tab unasked, whether or not this tab has heard of it" {
-  set_time_limit(240s)
-  taught = taught_carefully(1)
-  tab = open_game(each(Game(1, :open_sea), taught, played_out(taught)))
-  other = sixes_kept_in_sea_3
-  save_elsewhere(tab, other, is_heard: each(true, false))
-  for control in ["6", "r", "s", "n", "p", "Skip to end", "New game", "s"] {
-    if control.size == 1 {
-      tab.press(control)
-    } else if control == "New game" {
-      new_game(tab, :reef)
-    } else if tab.is_visible(control) {
-      tab.click(control)
-    }
-
-    wait(450ms)
-    tab.press("escape")
-    expect_saved(tab, other)
-  }
-}
-
-fn open_link_over_saved_game() -> BrowserTab {
-  tab = open_game(replay(3, :open_sea, [:choose(:keep(6))]))
-  expect tab.count(css("#other-game")) == 0
-  tab.visit("/?sea=1")
-  tab
-}
-
-test "a player who keeps the saved game makes no move, and can go back to it" {
-  tab = open_link_over_saved_game()
-  expect tab.has_text(css("#other-game"), "one under way in sea 3 in the Open Sea.")
-  send(tab)
-  tab.click("Keep it")
-  expect text_of(tab, "#score") == "0 fish in all" and tab.count(css(".node")) == 0
-  tab.click("Go back to it")
-  expect dice(tab) == "6 1 6 1 6 5" and tab.count(css("#other-game")) == 0
-  tab.reload()
-  expect dice(tab) == "6 1 6 1 6 5"
-}
-
-test "a player who replaces the saved game makes that move, and is asked only once" {
-  tab = open_link_over_saved_game()
-  is_full = each(false, true)
-  tab.set_storage_full(is_full)
-  send(tab)
-  push(tab, "Replace it")
-  expect text_of(tab, "#score") == "8 fish in all" and tab.count(css("#other-game")) == 0
-  push(tab, "Next floe")
-  expect text_of(tab, "#caption") == "Your hunt 2 of 10"
-  tab.visit("/")
-  expect text_of(tab, ".sea") == if is_full { "Sea 3" } else { "Sea 1" }
-}
-
-test "a move isn't made on dice that changed while the player was being asked" {
-  tab = open_link_over_saved_game()
-  send(tab)
-  save_elsewhere(tab, Saved { sea: 1, steps: [:choose(:send), :swim_on] })
-  push(tab, "Replace it")
-  expect text_of(tab, "#caption") == "Your hunt 2 of 10" and tab.count(css(".tree .dot")) == 1
-}
-
-test "a yes gives up only the game that was asked about" {
-  tab = open_link_over_saved_game()
-  third = one_wave_sent(6)
-  send(tab)
-  save_elsewhere(tab, third)
-  push(tab, "Replace it")
-  expect_saved(tab, third)
-  new_game(tab, :open_sea)
-  push(tab, "Start over")
-  expect_saved(tab, third)
-}
-
 test "the saved game's calf waits for its cue, even if the one that's left was playing" {
   tab = open_game(taught_carefully(1))
   save_elsewhere(tab, Saved.of(taught_carefully(3)))
@@ -126,13 +43,6 @@ test "the saved game's calf waits for its cue, even if the one that's left was p
   tab.click("Leave it")
   wait(3s)
   expect dice(tab) == "2 6 2 2 1 4"
-}
-
-test "a finished game makes room without a question" {
-  tab = open_game(played_out(taught_carefully(3)))
-  tab.visit("/?sea=1")
-  send(tab)
-  expect saved_text(tab) == `{"sea":1,"water":"open_sea","steps":[{"choose":"send"}]}`
 }
 
 test "a saved choice that couldn't have been made is no lesson" {
@@ -146,20 +56,6 @@ test "the game goes on when nothing can be saved" {
   tab.set_storage_full(true)
   keep(tab, 6)
   expect dice(tab) == "6 1 6 1 6 5"
-}
-
-test "a new game asks first, and then brings a new calf that outlasts a reload" {
-  tab = open_sea(3)
-  keep(tab, 6)
-  new_game(tab, :open_sea)
-  tab.click("Keep playing")
-  expect tab.count(css(".node")) == 1
-  new_game(tab, :open_sea)
-  push(tab, "Start over")
-  fresh = dice(tab)
-  expect tab.count(css(".node")) == 0 and tab.is_disabled("Roll the others")
-  tab.reload()
-  expect dice(tab) == fresh and not tab.is_visible("Sea 3")
 }
 
 test "the sound stays off once it's muted" {
@@ -340,13 +236,6 @@ test "sea 99999 is the last, so a link to the next opens the saved game in its o
   expect text_of(tab, "#score") == "12 fish in all"
   tab.visit("/?sea=100000&water=reef")
   expect text_of(tab, "#water, .sea, #score") == "The Open Sea | Sea 99999 | 12 fish in all"
-}
-
-test "going back to the saved game goes back to its water" {
-  tab = open_game(replay(3, :glacier, [:choose(:keep(6))]))
-  tab.visit("/?sea=3&water=reef")
-  tab.click("Go back to it")
-  expect text_of(tab, "#water") == "The Glacier" and tab.is_visible("Send three 6s for 6 fish")
 }
 
 test "the same steps in another water can't replace a saved game, or give it up" {

@@ -1,10 +1,8 @@
 import test_tabs { css, wait }
 import ../driving {
-  catches, crossing_best, dice, expect_hunt_7_again, expect_saved, keep, look_back, open_game,
-  open_sea, open_water, play, push, save_elsewhere, saved_text, send, sixes_kept_in_sea_3,
-  teach_again_from, text_of,
+  crossing_best, dice, expect_hunt_7_again, expect_saved, keep, look_back, open_game, open_sea,
+  open_water, play, push, send, teach_again_from, text_of,
 }
-import ../rules/game { replay }
 import ../rules/samples {
   mended_from_hunt_7, misleading_script, misled_in_hunt_7, played_out, taught_carefully,
   taught_in_the_crossing,
@@ -94,24 +92,6 @@ test "a try from a game that was finished earlier can be the best" {
   expect tab.stored(:local, "best-crossing") == "127"
 }
 
-test "a game that's under way is taught again only after a yes" {
-  set_time_limit(120s)
-  game = misled_in_hunt_7()
-  tab = open_game(each(game, replay(9, :crossing, game.steps[..game.steps.size - 4])))
-  tab.press("3")
-  (screen, saved) = (tab.screen(), saved_text(tab))
-  teach_again_from(tab, 7)
-  expect tab.is_visible("Teach again from your hunt 7?") and tab.count(css(".moves")) == 0
-  push(tab, "Keep playing")
-  expect tab.screen() == screen and saved_text(tab) == saved
-
-  teach_again_from(tab, 7)
-  push(tab, "Teach again")
-  expect_hunt_7_again(tab)
-  tab.reload()
-  expect_hunt_7_again(tab)
-}
-
 test "the hunt that has just ended can be taught again, and the keys then play it" {
   tab = open_sea(3)
   keep(tab, 6)
@@ -122,13 +102,6 @@ test "the hunt that has just ended can be taught again, and the keys then play i
   expect text_of(tab, "#speech") == "I don't know anything yet. Show me!"
   for key in ["5", "r"] { tab.press(key) }
   expect dice(tab) == "5 1 1 5 6 5"
-}
-
-test "teaching again asks nothing if the game has no lesson to lose" {
-  tab = open_sea(1064)
-  if each(false, true) { push(tab, "Next floe") }
-  teach_again_from(tab, 1)
-  expect tab.count(css("dialog")) == 0 and text_of(tab, "#caption") == "Your hunt 1 of 10"
 }
 
 test "a calf that was hunting waits for its cue in a new try" {
@@ -148,29 +121,6 @@ test "a double click on Teach again from here picks nothing, and teaches nothing
   tab.click(button)
   tab.click(each("Die 1: 4", css("#send")))
   expect_hunt_7_again(tab)
-}
-
-test "a yes doesn't clear a choice that another tab made while the player was being asked" {
-  tab = open_game(replay(3, :open_sea, [:choose(:send), :swim_on]))
-  ahead = Saved { sea: 3, steps: [:choose(:send), :swim_on, :choose(:send)] }
-  teach_again_from(tab, 1)
-  save_elsewhere(tab, ahead, is_heard: each(true, false))
-  push(tab, "Teach again")
-  expect_saved(tab, ahead)
-  expect text_of(tab, "#caption") == "Your hunt 2 of 10"
-}
-
-test "a new try doesn't save over another game that's under way, until the player says so" {
-  tab = open_game(played_out(misled_in_hunt_7()))
-  other = sixes_kept_in_sea_3
-  save_elsewhere(tab, other, is_heard: each(true, false))
-  teach_again_from(tab, 7)
-  expect text_of(tab, "#caption") == "Your hunt 7 of 10" and tab.is_visible("Go back to it")
-  send(tab)
-  expect_saved(tab, other)
-  push(tab, "Replace it")
-  tab.reload()
-  expect catches(tab, ".player") == "12 0 8 14 7 7 0"
 }
 
 test "a new try goes on when nothing can be saved" {

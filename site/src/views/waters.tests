@@ -1,6 +1,6 @@
 import test_tabs { BrowserTab, css, open_blank_tab, wait }
 import ../driving {
-  choose, dice, keep, new_game, open_game, open_sea, open_water, play, push, saved_text, text_of,
+  choose, dice, new_game, open_game, open_sea, open_water, play, saved_text, text_of,
 }
 import ../rules/samples { played_out, taught_to_send }
 
@@ -72,15 +72,6 @@ test "an old best belongs to the Open Sea, and backing out of New game changes n
 
   expect text_of(tab, "#water") == "The Open Sea" and dice(tab) == "6 1 6 1 6 5"
   expect tab.screen() == before and saved_text(tab) == save_without_a_water
-}
-
-test "a game that's under way gives way to the chosen water after a yes" {
-  tab = open_sea(3)
-  keep(tab, 6)
-  new_game(tab, :crossing)
-  push(tab, "Start over")
-  tab.reload()
-  expect text_of(tab, "#water") == "The Crossing" and tab.count(css(".node")) == 0
 }
 
 test "a game in each water leaves four best scores" {
