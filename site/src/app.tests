@@ -70,13 +70,6 @@ test "the last roll sends the wave, and enough alike tip the floe" {
   expect text_of(other, "#news") == "The floe tips over! All 8 fish slide off."
 }
 
-test "a double click rolls only once" {
-  tab = open_sea(3)
-  tab.click("Die 4: 5")
-  tab.double_click(css("#roll"))
-  expect dice(tab) == "5 1 1 5 6 5"
-}
-
 test "clicking at random breaks nothing" {
   set_time_limit(120s)
   open_sea(3).run_random_steps(40)

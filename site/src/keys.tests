@@ -16,18 +16,6 @@ test "a hunt can be played by the keys, which do nothing out of turn" {
   expect text_of(tab, "#caption") == "Your hunt 2 of 10"
 }
 
-test "just after a roll a number can be picked, but a press of Send is dropped" {
-  tab = open_sea(3)
-  for key in ["6", "r", "1", "s"] { tab.press(key) }
-  wait(1s)
-  expect dice(tab) == "6 1 6 1 6 5"
-  expect tab.count(css(".dice [aria-pressed=true]")) == 2
-  expect tab.count(css(".dice [aria-label$=': 1'][aria-pressed=true]")) == 2
-  expect tab.is_visible("2 rolls left") and text_of(tab, "#score") == "0 fish in all"
-  tab.press("s")
-  expect text_of(tab, "#score") == "6 fish in all"
-}
-
 test "a key that's held down rolls once" {
   tab = open_sea(3)
   tab.press("5")

@@ -69,3 +69,13 @@ test "a wave that goes by itself is no decision, so it lights no branch" {
   tab.click("Step")
   expect text_of(tab, "#caption") == "The calf's hunt 2 of 10" and tab.count(css(".node.lit")) > 0
 }
+
+test "the saved game's calf waits for its cue, even if the one that's left was playing" {
+  tab = open_game(taught_carefully(1))
+  save_elsewhere(tab, Saved.of(taught_carefully(3)))
+  tab.click("Let the calf hunt")
+  tab.click("Go back to it")
+  tab.click("Leave it")
+  wait(3s)
+  expect dice(tab) == "2 6 2 2 1 4"
+}

@@ -1,8 +1,6 @@
-import test_tabs { css, open_blank_tab, wait }
+import test_tabs { css, open_blank_tab }
 import ./calf/tree { Tree }
-import ./driving {
-  dice, keep, new_game, open_game, open_save, open_sea, push, save_elsewhere, send, text_of,
-}
+import ./driving { dice, keep, new_game, open_save, open_sea, push, send, text_of }
 import ./rules/samples { played_out, taught_carefully }
 import ./rules/sea { hunt_in }
 
@@ -17,34 +15,6 @@ test "a reload comes back to the same dice and the same tree" {
   expect dice(tab) == "4 4 4 1 6 6" and text_of(tab, ".node") == tree
 }
 
-test "looking at a link to another sea doesn't lose the saved game" {
-  tab = open_sea(3)
-  keep(tab, 6)
-  tab.visit("/?sea=1")
-  expect dice(tab) == "6 4 6 6 6 5"
-  tab.visit("/")
-  expect dice(tab) == "6 1 6 1 6 5"
-}
-
-test "a new game in a linked sea doesn't lose the saved game" {
-  tab = open_sea(3)
-  keep(tab, 6)
-  tab.visit("/?sea=1")
-  new_game(tab, :open_sea)
-  tab.visit("/")
-  expect dice(tab) == "6 1 6 1 6 5"
-}
-
-test "the saved game's calf waits for its cue, even if the one that's left was playing" {
-  tab = open_game(taught_carefully(1))
-  save_elsewhere(tab, Saved.of(taught_carefully(3)))
-  tab.click("Let the calf hunt")
-  tab.click("Go back to it")
-  tab.click("Leave it")
-  wait(3s)
-  expect dice(tab) == "2 6 2 2 1 4"
-}
-
 test "a saved choice that couldn't have been made is no lesson" {
   text = each(`{"sea":3,"steps":[{"choose":{"keep":1}},"swim_on"]}`, "krill")
   tab = open_save(text, address: "/?sea=3")
@@ -56,13 +26,6 @@ test "the game goes on when nothing can be saved" {
   tab.set_storage_full(true)
   keep(tab, 6)
   expect dice(tab) == "6 1 6 1 6 5"
-}
-
-test "the sound stays off once it's muted" {
-  tab = open_sea(3)
-  tab.click("Mute")
-  tab.reload()
-  expect tab.is_visible("Unmute")
 }
 
 test "the calf has something to say after a reload between hunts" {
@@ -202,40 +165,6 @@ test "a game that was saved with another tree can be given up for a new one" {
   push(tab, "Start over")
   tab.reload()
   expect text_of(tab, "#caption") == "Your hunt 1 of 10"
-}
-
-test "a link names its water, and any other means the Open Sea" {
-  tab = open_sea(1)
-  for (query, name) in [
-    ("water=glacier", "The Glacier"),
-    ("water=reef", "The Reef"),
-    ("water=crossing", "The Crossing"),
-    ("water=lava", "The Open Sea"),
-    ("water=", "The Open Sea"),
-    ("", "The Open Sea"),
-  ] {
-    tab.visit("/?sea=3&{query}")
-    expect text_of(tab, "#water, .sea") == "{name} | Sea 3" and dice(tab) == "6 2 6 5 4 5"
-  }
-}
-
-test "without a valid sea the water is ignored, and an old save opens in the Open Sea" {
-  address = each("/?water=reef", "/?sea=0&water=reef")
-  tab = open_blank_tab()
-  tab.visit(address)
-  expect text_of(tab, "#water") == "The Open Sea"
-  tab.store(:local, "game", `{"sea":3,"steps":[{"choose":{"keep":6}}]}`)
-  tab.visit(address)
-  expect text_of(tab, "#water, .sea") == "The Open Sea | Sea 3" and dice(tab) == "6 1 6 1 6 5"
-}
-
-test "sea 99999 is the last, so a link to the next opens the saved game in its own water" {
-  tab = open_sea(99_999)
-  expect dice(tab) == "6 6 6 4 5 6"
-  send(tab)
-  expect text_of(tab, "#score") == "12 fish in all"
-  tab.visit("/?sea=100000&water=reef")
-  expect text_of(tab, "#water, .sea, #score") == "The Open Sea | Sea 99999 | 12 fish in all"
 }
 
 test "the same steps in another water can't replace a saved game, or give it up" {

@@ -1,17 +1,11 @@
 import test_tabs { css, wait }
-import ../driving {
-  crossing_best, dice, expect_hunt_7_again, expect_saved, keep, look_back, open_game, open_sea,
-  open_water, play, push, send, teach_again_from, text_of,
-}
+import ../driving { keep, look_back, open_game, open_sea, open_water, send, text_of }
 import ../rules/samples {
-  mended_from_hunt_7, misleading_script, misled_in_hunt_7, played_out, taught_carefully,
-  taught_in_the_crossing,
+  misled_in_hunt_7, taught_by_whim, taught_carefully, taught_in_the_crossing,
 }
-import ../saving { Saved }
+import ../rules/water { Water }
 
 with test_tabs
-
-const button = "Teach again from here"
 
 test "the look back at your own hunt offers to teach again, and those at the calf's or a rule don't" {
   tab = open_game(misled_in_hunt_7())
@@ -19,7 +13,7 @@ test "the look back at your own hunt offers to teach again, and those at the cal
   expect tab.is_visible("3 of 4 questions used")
   expect text_of(tab, ".subtotal, #score b") == "55 | 35 | 90"
   look_back(tab, 7)
-  expect text_of(tab, "dialog button") == "{button} | Close"
+  expect text_of(tab, "dialog button") == "Teach again from here | Close"
   tab.click("Close")
   for opener in [
     css(".calf li:nth-child(7) button"),
@@ -31,110 +25,88 @@ test "the look back at your own hunt offers to teach again, and those at the cal
   }
 }
 
-test "one game is taught again three times, and the best of its scores stays" {
-  set_time_limit(480s)
-  tab = open_water(9, :crossing)
-  play(tab, misleading_script)
-  tab.click("Skip to end")
-  teach_again_from(tab, 7)
-  expect_hunt_7_again(tab)
-  tab.reload()
-  expect_hunt_7_again(tab)
-  expect crossing_best(tab) == "Your best: 90"
+// The dice were 1 1 5 4 4 1, then 1 1 2 5 3 1, then 5 3 5 2 3 4. The tree is listed in
+// saving.tests.
+test "a look back at your own hunt has what you kept, what the calf would do instead, and the end" {
+  tab = open_game(taught_by_whim(6))
+  tab.click("Your hunt 3: 0 of 14 fish")
+  expect tab.texts(css(".moves b")) == [
+    "Kept three 1s for a safe roll",
+    "Kept one 3 for a risky roll",
+    "Kept one 4 for a risky roll",
+  ]
+  expect [1, 2, 3].map(row => tab.count(css(".moves li:nth-child({row}) .held circle")))
+    == [3, 3, 4]
+  expect tab.texts(css(".moves .why"))
+    == ["An exception: the calf would keep one 5.", "An exception: the calf would send the wave."]
+  expect text_of(tab, ".summary") == "No new 4. The wave collapses, and the fish get away."
+  tab.click("Close")
 
-  play(tab, mended_from_hunt_7)
-  wait(5s)
-  expect text_of(tab, "#caption, #play") == "The calf's hunt 1 of 10 | Let the calf hunt"
-  expect_saved(tab, Saved.of(taught_in_the_crossing()))
-  tab.click("Skip to end")
-  expect text_of(tab, ".subtotal") == "68 | 59"
-  expect text_of(tab, ".results h2") == "Together you caught 127 fish. Your best yet!"
-  expect text_of(tab, "#report b, .ranks [aria-current=true] b") == "39 fish | Floe tipper"
-
-  teach_again_from(tab, 7)
-  play(tab, "S 333 6S 333")
-  tab.click("Skip to end")
-  expect text_of(tab, ".subtotal") == "54 | 59"
-  expect text_of(tab, ".results h2") == "Together you caught 113 fish. Your best is 127."
-
-  tab.reload()
-  teach_again_from(tab, 1)
-  expect text_of(tab, "#water, .sea, #caption") == "The Crossing | Sea 9 | Your hunt 1 of 10"
-  expect dice(tab) == Game(9, :crossing).hunt.now.dice.map(die => "{die}").join(" ")
-  expect text_of(tab, "#score") == "0 fish in all" and tab.count(css(".node")) == 0
-  expect crossing_best(tab) == "Your best: 127"
+  // Hunt 5 caught nothing either, but its wave was sent.
+  expect [3, 5].map(hunt => tab.count(css(".player li:nth-child({hunt}) .lost"))) == [1, 0]
 }
 
-test "a hunt that went by itself is kept with no lesson, or goes by itself again" {
-  set_time_limit(480s)
-  tab = open_sea(1064)
-  push(tab, "Next floe")
-  play(tab, "S ".repeat(9))
+test "decisions that were skipped over still show their branches" {
+  tab = open_game(taught_carefully(3))
   tab.click("Skip to end")
-  expect text_of(tab, ".results h2 b") == "39 fish"
-  teach_again_from(tab, 2)
-  expect text_of(tab, "button.slot") == "12/12" and dice(tab) == "4 6 2 3 3 4"
-  expect tab.count(css(".node")) == 0
-
-  play(tab, "S ".repeat(9))
-  tab.click("Skip to end")
-  teach_again_from(tab, 1)
-  expect dice(tab) == "4 4 4 4 4 4" and text_of(tab, "#score") == "12 fish in all"
-  expect tab.is_visible("Next floe") and tab.count(css(".node")) == 0
+  tab.click("The calf's hunt 2: 6 of 12 fish")
+  expect text_of(tab, ".moves b")
+    == "Kept three 5s for a safe roll | Sent four 5s before a risky roll"
+  expect tab.texts(css(".moves .why")) == [
+    "Is the next roll safe? Yes. → Keep the biggest set",
+    "Is the next roll safe? No. → Send the wave",
+  ]
+  tab.click("Close")
+  expect tab.count(css(".moves")) == 0
 }
 
-test "a try from a game that was finished earlier can be the best" {
-  set_time_limit(120s)
-  tab = open_game(played_out(misled_in_hunt_7()))
-  teach_again_from(tab, 7)
-  play(tab, mended_from_hunt_7)
-  tab.click("Skip to end")
-  expect tab.stored(:local, "best-crossing") == "127"
-}
-
-test "the hunt that has just ended can be taught again, and the keys then play it" {
+test "a rule opens on just the choices that taught it" {
   tab = open_sea(3)
   keep(tab, 6)
   send(tab)
-  teach_again_from(tab, 1)
-  push(tab, "Teach again")
-  expect dice(tab) == "6 2 6 5 4 5" and tab.is_disabled("Roll the others")
-  expect text_of(tab, "#speech") == "I don't know anything yet. Show me!"
-  for key in ["5", "r"] { tab.press(key) }
-  expect dice(tab) == "5 1 1 5 6 5"
+  tab.click(css(".rule", showing: "Send the wave"))
+  expect text_of(tab, ".moves li")
+    == "Sent three 6s before a risky roll 6 of 11 fish in reach, thin ice"
+  expect tab.name_of(css(".small-dice")) == "6 1 6 1 6 5"
+  expect tab.count(css(".small-dice .held circle")) == 18
 }
 
-test "a calf that was hunting waits for its cue in a new try" {
+test "the calf waits while the player looks back" {
   tab = open_game(taught_carefully(3))
   tab.click("Let the calf hunt")
-  wait(3s)
-  teach_again_from(tab, 10)
-  push(tab, "Teach again")
-  play(tab, "S")
-  wait(5s)
-  expect dice(tab) == "2 6 2 2 1 4" and tab.is_visible("Let the calf hunt")
+  tab.click("Your hunt 1: 6 of 11 fish")
+  wait(12s)
+  expect text_of(tab, "#review-title") == "Your hunt 1"
+  tab.press("escape")
+  expect text_of(tab, "#caption") == "The calf's hunt 1 of 10"
 }
 
-test "a double click on Teach again from here picks nothing, and teaches nothing" {
-  tab = open_game(played_out(misled_in_hunt_7()))
-  look_back(tab, 7)
-  tab.click(button)
-  tab.click(each("Die 1: 4", css("#send")))
-  expect_hunt_7_again(tab)
+// Sea 1064 opens with six alike, so its first hunt is over before the calf has a tree.
+test "a hunt can be opened even if it taught nothing" {
+  tab = open_sea(1064)
+  expect text_of(tab, "#speech") == "Six alike! There was nothing to decide."
+  tab.click(css("button.slot"))
+  expect text_of(tab, "#review-title") == "Your hunt 1"
+  expect text_of(tab, ".summary").starts_with("Six alike! The floe tips over!")
 }
 
-test "a new try goes on when nothing can be saved" {
-  tab = open_game(misled_in_hunt_7())
-  tab.set_storage_full(true)
-  teach_again_from(tab, 7)
-  push(tab, "Teach again")
-  play(tab, "S S")
-  expect text_of(tab, "#caption") == "Your hunt 9 of 10" and tab.count(css("#other-game")) == 0
+test "a look back names a glacier or a reef" {
+  tab = open_game(taught_in_the_crossing())
+  for (hunt, twist, ice) in [
+    (1, "At a glacier, whose ice never tips.", "in reach, glacier ice"),
+    (2, "At a reef, where a wave taller than 16 breaks.", " ice at a reef"),
+  ] {
+    tab.click(css(".player li:nth-child({hunt}) button"))
+    expect text_of(tab, ".twist") == twist
+    expect tab.texts(css(".moves small")).map(row => row.ends_with(ice)) == [true, true]
+    tab.click("Close")
+  }
 }
 
-test "the help says how to teach again" {
-  tab = open_sea(3)
-  tab.click("How to play")
-  expect text_of(tab, "#teaching-again")
-    .starts_with("Open one of your hunts on the scorecard to teach again from there.")
+test "a look back names a glacier even if the hunt had no choice, and no twist in the Open Sea" {
+  (water, twist) =
+    each((Water.glacier, "At a glacier, whose ice never tips."), (Water.open_sea, ""))
+  tab = open_water(1064, water)
+  tab.click(css("button.slot"))
+  expect text_of(tab, ".twist") == twist and tab.count(css(".moves li")) == 0
 }
