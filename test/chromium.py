@@ -1,4 +1,5 @@
-"""Drives the built page in Chromium, for what a page test can't set or see."""
+"""Drives the built page in Chromium, for what a page test can't set or see. Every script here uses it."""
+import base64
 import contextlib
 import functools
 import http.server
@@ -9,6 +10,15 @@ import subprocess
 import tempfile
 import threading
 import time
+
+# Python can't read a PNG, so the browser does. This takes base64, and gives four bytes a pixel in base64.
+DECODE_PNG = """async png => {
+  const picture = await createImageBitmap(new Blob([Uint8Array.from(atob(png), it => it.charCodeAt(0))]))
+  const pen = new OffscreenCanvas(picture.width, picture.height).getContext("2d")
+  pen.drawImage(picture, 0, 0)
+  const bytes = pen.getImageData(0, 0, picture.width, picture.height).data
+  return btoa(Array.from(bytes, it => String.fromCharCode(it)).join(""))
+}"""
 
 
 class Files(http.server.SimpleHTTPRequestHandler):
@@ -47,10 +57,24 @@ class Tab:
             assert time.monotonic() < deadline, f"{selector} never appeared"
             time.sleep(0.05)
 
+    def resize(self, width, height):
+        self.call("Emulation.setDeviceMetricsOverride", width=width, height=height, deviceScaleFactor=1, mobile=False)
+
+    def set_media(self, features):
+        """Sets what media queries find. Motion is always reduced, so that a picture is of the page at rest."""
+        features = {**features, "prefers-reduced-motion": "reduce"}
+        self.call("Emulation.setEmulatedMedia", features=[{"name": name, "value": it} for name, it in features.items()])
+
     def visit(self, path):
         self.run("document.body?.replaceChildren()")
         self.call("Page.navigate", url=self.address + path)
         self.wait_for("canvas")
+
+    def open_save(self, saved):
+        """Opens the page with this as the browser's saved game."""
+        self.visit("/")
+        self.run(f"localStorage.setItem('game', {json.dumps(saved)!r})")
+        self.visit("/")
 
     def click(self, selector):
         self.wait_for(selector)
@@ -60,15 +84,27 @@ class Tab:
             self.call("Input.dispatchMouseEvent", type=kind, button="left", clickCount=1,
                       x=box["x"] + box["width"] / 2, y=box["y"] + box["height"] / 2)
 
+    def boxes(self, selector):
+        boxes = self.run(f"[...document.querySelectorAll({selector!r})].map(it => it.getBoundingClientRect().toJSON())")
+        return [{side: box[side] for side in ["x", "y", "width", "height"]} for box in boxes]
+
     def box(self, selector):
-        box = self.run(f"document.querySelector({selector!r}).getBoundingClientRect().toJSON()")
-        return {side: box[side] for side in ["x", "y", "width", "height"]}
+        return self.boxes(selector)[0]
 
     def texts(self, selector):
         return self.run(f"[...document.querySelectorAll({selector!r})].map(it => it.textContent)")
 
-    def screenshot(self, selector):
-        return self.call("Page.captureScreenshot", clip={**self.box(selector), "scale": 1})["data"]
+    def screenshot(self, box):
+        """Returns a PNG, in base64."""
+        return self.call("Page.captureScreenshot", clip={**box, "scale": 1})["data"]
+
+    def pixels(self, box):
+        """Returns what's painted in a box, as rows of (red, green, blue)."""
+        box = {side: round(size) for side, size in box.items()}
+        rgba = base64.b64decode(self.run(f"({DECODE_PNG})({self.screenshot(box)!r})"))
+        colors = [tuple(rgba[at:at + 3]) for at in range(0, len(rgba), 4)]
+        assert len(colors) == box["width"] * box["height"]
+        return [colors[at:at + box["width"]] for at in range(0, len(colors), box["width"])]
 
 
 @contextlib.contextmanager

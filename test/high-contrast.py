@@ -2,32 +2,23 @@
 """With forced colors, on white and on black, the page is as plain as usual."""
 import json
 import sys
+from pathlib import Path
 
 sys.dont_write_bytecode = True
 from chromium import open_tab
 
 
-def save_game(tab, sea, water, hunts):
-    """Each word is a hunt, with the numbers that are kept in it, and S for send."""
-    steps = []
-    for hunt in hunts.split():
-        steps += [{"choose": "send" if letter == "S" else {"keep": int(letter)}} for letter in hunt] + ["swim_on"]
-    saved = json.dumps({"sea": sea, "water": water, "steps": steps})
-    tab.run(f"localStorage.setItem('game', {saved!r})")
-
-
 def set_colors(tab, forced, scheme):
-    features = {"forced-colors": forced, "prefers-color-scheme": scheme, "prefers-reduced-motion": "reduce"}
-    tab.call("Emulation.setEmulatedMedia", features=[{"name": name, "value": it} for name, it in features.items()])
+    tab.set_media({"forced-colors": forced, "prefers-color-scheme": scheme})
     assert tab.run(f"matchMedia('(forced-colors: {forced})').matches")
 
 
 def expect_usual_picture(tab, selector):
     for scheme in ["light", "dark"]:
         set_colors(tab, "none", scheme)
-        usual = tab.screenshot(selector)
+        usual = tab.screenshot(tab.box(selector))
         set_colors(tab, "active", scheme)
-        assert tab.screenshot(selector) == usual, f"{selector} looks different in {scheme} forced colors"
+        assert tab.screenshot(tab.box(selector)) == usual, f"{selector} looks different in {scheme} forced colors"
 
 
 # What paints each element. A border counts only where the page asks for one, since Stet's look
@@ -51,15 +42,15 @@ def expect_usual_paints(tab):
 
 
 with open_tab() as tab:
-    tab.call("Emulation.setDeviceMetricsOverride", width=1280, height=900, deviceScaleFactor=1, mobile=False)
+    tab.resize(1280, 900)
     set_colors(tab, "active", "light")
     tab.visit("/?sea=3")
     expect_usual_paints(tab)
     tab.click(".dice button")
     expect_usual_paints(tab)
 
-    save_game(tab, 9, "crossing", "6S 33 6S 33S S 44S 122 333 6S 333")
-    tab.visit("/")
+    # This is the page tests' misled_in_hunt_7(), as the browser saves it.
+    tab.open_save(json.loads(Path(__file__).with_name("misled-in-hunt-7.json").read_text()))
     assert tab.texts(".lit .question, .lit .rule b") == [
         "Are 4+ fish in reach?", "Is there a reef?", "Is the next roll safe?", "Keep the highest number"]
     assert [len(tab.texts(part)) for part in [".limb.lit", ".lit .dot:not(.odd)", ".lit .dot.odd"]] == [3, 3, 2]
