@@ -11,7 +11,8 @@ test "the page opens on a floe, even from a link that names no sea" {
 test "a first hunt goes as README.md shows" {
   tab = open_sea(3)
   expect dice(tab) == "6 2 6 5 4 5"
-  keep(tab, 6)
+  tab.click("Die 1: 6")
+  push(tab, "Roll the other 4")
   expect dice(tab) == "6 1 6 1 6 5"
   expect text_of(tab, "#speech") == "Oh! So that's how it's done. Here I'd keep three 6s."
   push(tab, "Send three 6s for 6 fish")
